@@ -1,0 +1,23 @@
+# Notes
+
+## Open questions about the spec
+SPEC.md is a brief, so these were decided here. README.md gives the rules in full.
+
+- **May a vehicle park anywhere that it can reach?** No: it also has to touch the bow or another
+  vehicle. Without that, and with a narrow ramp, searching players plugged the ramp at once, and
+  trial games ended after about four vehicles. With it and a ramp of four lanes, about thirteen of
+  the eighteen get aboard.
+- **Is the tipping limit for the space, or for the drive too?** For both. It is side to side only.
+- **Whose are "your long vehicles"?** The queue is two lines, one for each deckhand, with the same
+  vehicles in different orders. Vans are in it too, since the brief's first sentence has one.
+- **What does a pass do?** It turns away the first vehicle of the line, so the queue always moves.
+- **Who wins on level fares?** Whoever parked the last vehicle aboard.
+
+## Rules that must always hold
+1. No two vehicles ever share a square.
+2. Each vehicle had a clear drive from the ramp to its space when it was parked.
+3. The deck never tips too far, during a drive or after it.
+4. I'm never refused a placement that the rules allow, and a refusal costs me nothing.
+5. The computer never passes while it has a legal placement.
+6. Fares count only the vehicles aboard, and each of those once.
+7. The same seed, options and moves give the same game.
