@@ -43,3 +43,19 @@ pub spec fn is_clear_drive(parked: [Parked], kind: Kind, drive: [Space], end: Sp
     and (every at in 1..drive.size { may_step(parked, kind, drive[at - 1], drive[at]) })
     and drive[drive.size - 1] == end
 }
+
+// A parked vehicle is lashed to the bow, or to a vehicle that's ahead, behind or alongside.
+pub spec fn is_lashed(parked: [Parked], kind: Kind, space: Space) -> Bool {
+  space.row == 0
+    or not is_vacant(parked, space.lane, space.row - 1)
+    or not is_vacant(parked, space.lane, space.row + kind.length)
+    or any row in space.row..space.row + kind.length {
+      not is_vacant(parked, space.lane - 1, row) or not is_vacant(parked, space.lane + 1, row)
+    }
+}
+
+pub spec fn is_legal(parked: [Parked], kind: Kind, space: Space) -> Bool {
+  space.row + kind.length <= row_count
+    and is_lashed(parked, kind, space)
+    and any drive: List<Space> { is_clear_drive(parked, kind, drive, space) }
+}

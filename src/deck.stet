@@ -1,0 +1,92 @@
+// The vehicles aboard. Parking is the only way to add one, and nothing moves or removes one.
+import ./ferry { Deckhand, Kind, Parked, Space, lane_count, max_tilt, row_count }
+import ./routes
+import ./rules { covers, is_clear_drive, is_legal, is_vacant }
+import ./steering
+
+// `parked` is in the order of loading, so `parked[..at]` is what a vehicle found as it came aboard.
+pub type Deck { pub readonly parked: List<Parked> = [] }
+  // No two vehicles share a square.
+  claim every at, vehicle in @parked {
+    every before in 0..at { are_apart(@parked[before], vehicle) }
+  }
+  // Each had a clear drive to its space when it was parked.
+  claim every at, vehicle in @parked {
+    is_clear_drive(@parked[..at], vehicle.kind, vehicle.drive, vehicle.space)
+  }
+  // None hangs over the stern, and the deck isn't tipped too far.
+  claim every vehicle in @parked { vehicle.space.row + vehicle.kind.length <= row_count }
+  claim -max_tilt <= rules.tilt_of(@parked) <= max_tilt
+
+spec fn are_apart(a: Parked, b: Parked) -> Bool {
+  every lane: Int, row: Int {
+    not (covers(a.kind, a.space, lane, row) and covers(b.kind, b.space, lane, row))
+  }
+}
+
+pub type Obstacle =
+  | overhangs
+  | taken(Kind, Space)  // the vehicle that's in the way
+  | tips(Int)           // the tilt that it would cause
+  | not_lashed
+  | no_drive
+
+// Every legal space for this kind of vehicle, from the bow to the stern.
+pub fn Deck.spaces(self, kind: Kind) -> List<Space> {
+  claim every space: Space { result.has(space) == is_legal(@parked, kind, space) }
+
+  routes.find_drives(@parked, kind)
+    .keys()
+    .filter(space => steering.is_on_deck(kind, space.row) and is_lashed(@parked, kind, space))
+    .sorted_by(space => (space.row, space.lane))
+}
+
+pub fn Deck.park(edit self, kind: Kind, owner: Deckhand, space: Space) {
+  claim succeeds == is_legal(old @parked, kind, space)
+  claim if fails { @parked == old @parked }
+  claim if succeeds {
+    any drive: List<Space> {
+      @parked == old @parked + [Parked { kind, owner, space, drive }]
+    }
+  }
+
+  if not steering.is_on_deck(kind, space.row) { fail Obstacle.overhangs }
+
+  drives = routes.find_drives(@parked, kind)
+  drive = drives.get(space) else fail @why_unreachable(kind, space)
+  if not is_lashed(@parked, kind, space) { fail Obstacle.not_lashed }
+
+  @parked.push(Parked { kind, owner, space, drive })
+}
+
+fn Deck.why_unreachable(self, kind: Kind, space: Space) -> Obstacle {
+  in_the_way = @parked.first_where(other => steering.overlaps(other, kind, space.lane, space.row))
+  if in_the_way is some(other) { return :taken(other.kind, other.space) }
+
+  tilt = steering.tilt_with(@parked, kind, space.lane)
+  if tilt.abs() > max_tilt { :tips(tilt) } else { :no_drive }
+}
+
+fn is_lashed(parked: [Parked], kind: Kind, space: Space) -> Bool {
+  claim result == rules.is_lashed(parked, kind, space)
+
+  if space.row == 0 { return true }
+
+  behind = space.row + kind.length
+  for row in space.row..behind {
+    if is_taken(parked, space.lane - 1, row) or is_taken(parked, space.lane + 1, row) {
+      return true
+    }
+  }
+
+  is_taken(parked, space.lane, space.row - 1) or is_taken(parked, space.lane, behind)
+}
+
+fn is_taken(parked: [Parked], lane: Int, row: Int) -> Bool {
+  claim result == not is_vacant(parked, lane, row)
+
+  parked.any(
+    other => other.space.lane == lane
+      and other.space.row <= row < other.space.row + other.kind.length
+  )
+}
