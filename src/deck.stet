@@ -31,6 +31,8 @@ pub type Obstacle =
   | not_lashed
   | no_drive
 
+pub fn Deck.new() -> Deck { Deck {} }
+
 // Every legal space for this kind of vehicle, from the bow to the stern.
 pub fn Deck.spaces(self, kind: Kind) -> List<Space> {
   claim every space: Space { result.has(space) == is_legal(@parked, kind, space) }

@@ -1,0 +1,153 @@
+// The duel: the queue, whose turn it is, the fares and the sailing.
+import random
+import ./deck { Deck }
+import ./ferry { Deckhand, Kind, Space }
+import ./rules { is_legal }
+
+// Each deckhand's line has these, so the seed decides only their order.
+const fleet: List<Kind> = [:car, :car, :car, :car, :van, :van, :bus, :bus, :trailer]
+
+// How many vehicles at the front of a line can be picked.
+pub const front_size = 3
+
+pub data Placement { kind: Kind, space: Space }
+pub type Move = park(Placement) | pass
+pub type NotAtFront { pub kind: Kind }
+
+pub type Game {
+  pub readonly deck: Deck = Deck(),
+  pub readonly mover: Deckhand,
+  your_line: List<Kind>,
+  computer_line: List<Kind>,
+}
+
+pub fn Game.new(yours: [Kind], computers: [Kind], first: Deckhand) -> Game {
+  Game { mover: first, your_line: yours, computer_line: computers }
+}
+
+pub fn deal(seed: u64, first: Deckhand) -> Game {
+  var rng = random.new(seed), yours = copy fleet, computers = copy fleet
+  rng.shuffle(edit yours)
+  rng.shuffle(edit computers)
+  Game(yours, computers, first)
+}
+
+pub fn Game.line(self, hand: Deckhand) -> [Kind] {
+  if hand is :you { @your_line } else { @computer_line }
+}
+
+pub fn Game.front(self, hand: Deckhand) -> [Kind] { @line(hand).first_items(front_size) }
+
+// Whether the deckhand whose turn it is may park this kind of vehicle here.
+pub spec fn Game.allows(self, kind: Kind, space: Space) -> Bool {
+  (any at, waiting in @line(@mover) { at < 3 and waiting == kind })
+    and is_legal(@deck.parked, kind, space)
+}
+
+pub spec fn Game.is_stuck(self) -> Bool {
+  every kind: Kind, space: Space { not @allows(kind, space) }
+}
+
+pub fn Game.placements(self) -> List<Placement> {
+  claim every placement: Placement {
+    result.has(placement) == @allows(placement.kind, placement.space)
+  }
+
+  claim result.is_empty() == @is_stuck()
+
+  var found = List<Placement>()
+  for at, kind in Kind.all {
+    invariant every placement: Placement {
+      found.has(placement)
+        == (Kind.all[..at].has(placement.kind) and @allows(placement.kind, placement.space))
+    }
+
+    if @front(@mover).has(kind) { add_placements(edit found, kind, @deck.spaces(kind)) }
+  }
+
+  prove every kind: Kind, space: Space {
+    found.has(Placement { kind, space }) == @allows(kind, space)
+  }
+
+  prove if found.size > 0 { @allows(found[0].kind, found[0].space) }
+
+  found
+}
+
+fn add_placements(edit found: List<Placement>, kind: Kind, spaces: [Space]) {
+  claim every placement: Placement {
+    found.has(placement)
+      == ((old found).has(placement) or (placement.kind == kind and spaces.has(placement.space)))
+  }
+
+  for space in spaces { found.push(Placement { kind, space }) }
+}
+
+// Parks the first such vehicle in the mover's line, and ends the turn.
+pub fn Game.park(edit self, kind: Kind, space: Space) {
+  claim succeeds == (old self).allows(kind, space)
+  claim if fails { identical(self, old self) }
+
+  // The mover earns that vehicle's fare, and it leaves the line, so it can't earn another.
+  claim if succeeds {
+    @fares(old @mover) == (old self).fares(old @mover) + kind.fare
+      and @waiting(old @mover, kind) == (old self).waiting(old @mover, kind) - 1
+  }
+
+  claim if succeeds {
+    @mover != old @mover
+      and @fares(@mover) == (old self).fares(@mover)
+      and @line(@mover) == (old self).line(@mover)
+  }
+
+  position = @front(@mover).find(kind) else fail NotAtFront { kind }
+  @deck.park(kind, @mover, space)
+  @leave_line(position)
+  @mover = @mover.rival()
+}
+
+// Turns away the first vehicle in the mover's line, and ends the turn.
+pub fn Game.pass(edit self) {
+  // The computer never passes while it has a legal placement.
+  proved require @mover is :you or @is_stuck()
+
+  claim identical(@deck, old @deck) and @mover != old @mover
+
+  if not @line(@mover).is_empty() { @leave_line(0) }
+  @mover = @mover.rival()
+}
+
+fn Game.leave_line(edit self, position: Size) {
+  edit line = if @mover is :you { @your_line } else { @computer_line }
+  _ = line.remove(position)
+}
+
+spec fn Game.waiting(self, hand: Deckhand, kind: Kind) -> Int {
+  @line(hand).count(other => other == kind)
+}
+
+pub fn Game.fares(self, hand: Deckhand) -> Int {
+  claim result
+    == @deck.parked.filter(vehicle => vehicle.owner == hand).sum(vehicle => vehicle.kind.fare)
+
+  @deck.parked.sum(vehicle => if vehicle.owner == hand { Int(vehicle.kind.fare) } else { 0 })
+}
+
+// The ferry sails when nothing in either line has a space, however far back it's waiting.
+pub fn Game.has_sailed(self) -> Bool {
+  claim result == every kind: Kind, space: Space {
+    if @your_line.has(kind) or @computer_line.has(kind) { not is_legal(@deck.parked, kind, space) }
+  }
+
+  Kind.all.all(
+    kind => not (@your_line.has(kind) or @computer_line.has(kind)) or @deck.spaces(kind).is_empty()
+  )
+}
+
+// Level fares go to whoever parked the last vehicle. It's a draw only if the deck is empty.
+pub fn Game.winner(self) -> Deckhand? {
+  margin = @fares(:you) - @fares(:computer)
+  if margin > 0 { return :you }
+  if margin < 0 { return :computer }
+  @deck.parked.last()?.owner
+}

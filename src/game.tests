@@ -1,0 +1,72 @@
+import ./deck { Obstacle }
+import ./samples { at }
+
+test "a seed deals the same queue each time, and both lines get the whole fleet" (seed: u64) {
+  game = deal(seed, :you)
+  for hand in Deckhand.all {
+    expect game.line(hand) == deal(seed, :computer).line(hand)
+    expect game.line(hand).sorted_by(kind => kind.length) == fleet
+  }
+}
+
+test "seeds differ, and so do the two lines" {
+  expect deal(1, :you).line(:you) != deal(2, :you).line(:you)
+  expect deal(1, :you).line(:you) != deal(1, :you).line(:computer)
+}
+
+test "only the front three can be picked, and the rest move up" {
+  var game = Game([:car, :van, :car, :bus], [:car], :you)
+  expect game.park(:bus, at("C1")) fails NotAtFront { kind: :bus }
+  expect game.park(:car, at("C7")) fails Obstacle.not_lashed
+  expect game.mover == :you
+
+  game.park(:car, at("C1"))
+  expect game.line(:you) == [:van, :car, :bus] and game.mover == :computer
+}
+
+test "a vehicle that's turned away earns nothing" {
+  var game = Game([:trailer, :car], [:van, :bus], :you)
+  game.pass()
+  expect game.line(:you) == [:car] and game.fares(:you) == 0
+
+  game.park(:van, at("C1"))
+  game.park(:car, at("D1"))
+  expect game.fares(:you) == 20 and game.fares(:computer) == 40
+  expect not game.has_sailed()
+
+  game.park(:bus, at("E1"))
+  expect game.has_sailed() and game.winner() == :computer
+}
+
+test "level fares go to the last vehicle aboard" {
+  first = each(Deckhand.all)
+  var game = Game([:car], [:car], first)
+  expect game.winner() is none
+
+  game.park(:car, at("C1"))
+  expect game.winner() == first
+
+  game.park(:car, at("D1"))
+  expect game.winner() == first.rival()
+}
+
+// Plays until vans stand across the ramp's four lanes, with room behind them only for cars.
+fn nearly_closed(still_waiting: [Kind]) -> Game {
+  loaded: List<Kind> = [:trailer, :van, :van]
+  var game = Game(loaded + still_waiting, loaded, :you)
+  game.park(:trailer, at("C1"))
+  game.park(:trailer, at("D5"))
+  for space in ["D10", "C10", "B10", "E10"] { game.park(:van, at(space)) }
+  game
+}
+
+test "the ferry sails on stranded vehicles, but waits for a car behind them" {
+  expect nearly_closed([:bus, :van, :trailer]).has_sailed()
+
+  var game = nearly_closed([:bus, :van, :trailer, :car])
+  expect not game.has_sailed() and game.placements().is_empty()
+
+  game.pass()
+  game.pass()
+  expect game.placements().map(placement => placement.space.name()) == ["B13", "C13", "D13", "E13"]
+}
