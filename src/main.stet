@@ -1,8 +1,5 @@
 // Last Car Aboard: a packing duel on a ferry deck.
-import ./ferry { Kind }
+import ./game
+import ./picture
 
-fn main() {
-  for kind in Kind.all {
-    Console.print("{kind.name}: {kind.length} squares, ${kind.fare}")
-  }
-}
+fn main() { Console.print(picture.after_turn(game.deal(1, :you))) }

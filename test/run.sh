@@ -3,4 +3,4 @@
 set -eu
 
 "$PROGRAM" > out
-grep -qF 'trailer: 5 squares' out
+grep -qF '> can be picked' out

@@ -1,0 +1,49 @@
+import ./samples { at }
+
+fn sample() -> Game {
+  var game = Game([:trailer, :van, :car, :bus, :car, :trailer], [:bus, :car, :van], :you)
+  game.park(:trailer, at("B1"))
+  game.park(:bus, at("E1"))
+  game.park(:van, at("A5"))
+  game
+}
+
+test "a turn shows the vehicles, the last drive, both lines, the fares and the tilt" {
+  expect after_turn(sample()) == """
+           A     B     C     D     E     F       YOU ###          COMPUTER :::
+        ________________ bow ________________    $140 aboard      $70 aboard
+     1 |   .   /trl\\   .     .   /bus\\   .   |
+     2 |   .   |###|   .     .   |:::|   .   |   > car     1t     > car     1t
+     3 |   .   |###|   .     .   |:::|   .   |   > bus     4t     > van     2t
+     4 |   .   |###|   .     .   |:::|   .   |   > car     1t
+     5 | /van\\ |###|   .     .     .     .   |     trailer 5t
+     6 | |###|   .     .     .     .     .   |
+     7 | |###|   ^     .     .     .     .   |
+     8 |   .     ^     .     .     .     .   |
+     9 |   .     ^     .     .     .     .   |
+    10 |   .     ^     .     .     .     .   |
+    11 |   .     ^     .     .     .     .   |
+    12 |   .     ^     .     .     .     .   |
+    13 |   .     ^     .     .     .     .   |   Tilt -8
+    14 |   .     ^     .     .     .     .   |   -10 [  ========|          ] +10
+       '------  ramp  ramp  ramp  ramp ------'   > can be picked
+    tilt  -3    -2    -1    +1    +2    +3       ! has no space now
+    """
+}
+
+test "each choice gets a star" {
+  game = sample()
+  spaces = game.deck.spaces(each(Kind.all))
+  expect with_choices(game, spaces).count("*") == spaces.size
+}
+
+test "a vehicle with no space is flagged, and the widest picture fits in 80 columns" {
+  loaded: List<Kind> = [:trailer, :van, :van]
+  var game = Game(loaded + [:car], loaded + [:trailer], :you)
+  game.park(:trailer, at("C1"))
+  game.park(:trailer, at("D5"))
+  for space in ["D10", "C10", "B10", "E10"] { game.park(:van, at(space)) }
+
+  expect after_turn(game).contains("> car     1t     > trailer 5t !\n")
+  expect after_turn(game).lines().all(line => line.size < 80)
+}
