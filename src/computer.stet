@@ -1,0 +1,29 @@
+// The computer's choice of move. The lookahead only ranks the placements that the game allows.
+import ./game { Game, Move }
+import ./lookahead
+
+// `turns` is how far ahead it looks, counting both deckhands' turns.
+pub table Level | turns: Int {
+  easy          | 1
+  normal        | 3
+  hard          | 6
+}
+
+pub fn choose(game: Game, level: Level) -> Move {
+  claim (result is :pass) == game.is_stuck()
+  claim if result is :park(placement) { game.allows(placement.kind, placement.space) }
+
+  // Of two that score the same it takes the first, which is the longer or the nearer the bow.
+  placements =
+    game.placements().sorted_by(placement => (-placement.kind.length, placement.space.row))
+  var best = placements.first() else return :pass
+  var best_score = lookahead.below_any_score
+  for placement in placements {
+    invariant game.allows(best.kind, best.space)
+
+    score = lookahead.score(game, placement, level.turns, best_score)
+    if score > best_score { (best, best_score) = (placement, score) }
+  }
+
+  :park(best)
+}
