@@ -5,8 +5,8 @@ SPEC.md is a brief, so these were decided here. README.md gives the rules in ful
 
 - **May a vehicle park anywhere that it can reach?** No: it also has to touch the bow or another
   vehicle. Without that, and with a narrow ramp, searching players plugged the ramp at once, and
-  trial games ended after about four vehicles. With it and a ramp of four lanes, about thirteen of
-  the eighteen get aboard.
+  trial games ended after about four vehicles. With it and a ramp of four lanes, about fourteen of
+  the twenty get aboard.
 - **Is the tipping limit for the space, or for the drive too?** For both. It is side to side only.
 - **Whose are "your long vehicles"?** The queue is two lines, one for each deckhand, with the same
   vehicles in different orders. Vans are in it too, since the brief's first sentence has one.

@@ -4,8 +4,9 @@ import ./deck { Deck }
 import ./ferry { Deckhand, Kind, Space }
 import ./rules { is_legal }
 
-// Each deckhand's line has these, so the seed decides only their order.
-const fleet: List<Kind> = [:car, :car, :car, :car, :van, :van, :bus, :bus, :trailer]
+// Each deckhand's line has these, so the seed decides only their order. There have to be too many
+// to fit: with one trailer each, half of the computer's games against itself ended on level fares.
+const fleet: List<Kind> = [:car, :car, :car, :car, :van, :van, :bus, :bus, :trailer, :trailer]
 
 // How many vehicles at the front of a line can be picked.
 pub const front_size = 3
