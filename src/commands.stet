@@ -1,0 +1,34 @@
+// What a line from the player asks for.
+import ./ferry { Kind, Space, parse_space }
+
+pub type Command = park(Kind, Space) | show_spaces(Kind) | pass | hint | help | quit
+
+pub fn parse(line: Str) -> Command? {
+  lower = line.lower_ascii()
+  match lower.words().list() {
+    ["pass"] => :pass
+    ["hint"] => :hint
+    ["help"] => :help
+    ["quit"] => :quit
+    [vehicle] => :show_spaces(try parse_kind(vehicle))
+    [vehicle, square] => :park(try parse_kind(vehicle), try parse_space(square))
+    else => none
+  }
+}
+
+// The picture has room for only three letters, so a trailer answers to those too.
+fn parse_kind(word: Str) -> Kind? {
+  if word == "trl" { :trailer } else { Kind.from_name(word) }
+}
+
+test "case and spacing don't matter" {
+  expect parse(each("bus C10", " BUS\tc10 ")) == :park(:bus, Space { lane: 2, row: 9 })
+  expect parse(each("trailer", "trl")) == :show_spaces(:trailer)
+  expect parse("Pass") == :pass
+}
+
+test "anything else isn't a command" {
+  expect parse(each("", "boat C1", "bus G1", "bus C15", "bus C1 now", "C1", "pass bus")) is none
+}
+
+test "no line makes the parser panic" (line: Text) { _ = parse(line) }

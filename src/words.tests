@@ -1,0 +1,50 @@
+import ./samples { at }
+
+fn last_parked(game: Game) -> Text {
+  parked(game.deck.parked.last() else panic("the deck is empty"))
+}
+
+test "directions name each lane change, and where each reverse ends" {
+  expect directions([at("C14"), at("C13")]) == "up lane C"
+  expect directions(["B12", "A11", "A12", "A13"].map(name => at(name)))
+    == "up lane B, over to A11, back to A13"
+  expect directions(["C5", "D4", "D5", "E4", "E3"].map(name => at(name)))
+    == "up lane C, over to D4, back to D5, over to E4"
+}
+
+test "each refusal says what's wrong" {
+  (obstacle, reason) = each(
+    (Obstacle.overhangs, "it's 4 squares long, and the deck ends at row 14"),
+    (Obstacle.taken(:van, at("C11")), "the van at C11 is in the way"),
+    (Obstacle.tips(12), "the tilt would be +12, and the limit is 10"),
+    (Obstacle.not_lashed, "it has to touch the bow or another vehicle"),
+    (Obstacle.no_drive, "it can't steer there from the ramp"),
+  )
+  expect refusal(:bus, at("C12"), obstacle) == "The bus can't park at C12: {reason}."
+}
+
+test "a game is told from the blocking van to the sailing" {
+  var game = Game([:trailer, :van, :van, :bus, :trailer], [:trailer, :van, :van, :car], :you)
+  expect passing(game) == "You pass. A trailer is turned away."
+
+  game.park(:trailer, at("C1"))
+  expect last_parked(game) == "You park a trailer at C1 for $100: up lane C."
+
+  game.park(:trailer, at("D5"))
+  for space in ["D10", "C10", "B10"] { game.park(:van, at(space)) }
+  before = game
+  game.park(:van, at("E10"))
+  expect stranded(before, game) == "That leaves no space for your bus or trailer."
+  expect stranded(game, game) is none
+  expect passing(game) == "You have nothing that can park, so you pass. A bus is turned away."
+  expect sailing(game).ends_with("The computer wins with the last vehicle aboard.")
+
+  game.pass()
+  game.park(:car, at("B13"))
+  expect sailing(game) == """
+    The ferry sails!
+      You       $180  2 vans, 1 trailer
+      Computer  $200  1 car, 2 vans, 1 trailer
+    The computer wins.
+    """
+}
