@@ -1,5 +1,23 @@
 // Last Car Aboard: a packing duel on a ferry deck.
+import cli
+import ./computer { Level }
 import ./game
-import ./picture
+import ./play
 
-fn main() { Console.print(picture.after_turn(game.deal(1, :you))) }
+// A packing duel on a ferry deck, against the computer. Type help in the game for the rules.
+data Options {
+  seed: u64?,              // the same seed deals the same queue
+  level: Level = :normal,  // how far ahead the computer looks
+  second: Bool,            // let the computer start
+}
+
+Options is cli.Cli { level as "--level" }
+
+fn main() -> u8 {
+  options = cli.read<Options>("last-car-aboard") catch e { return cli.report(e) }
+  seed = options.seed else u64(Random.below(1_000_000))  // That's short enough to type again.
+
+  Console.print("LAST CAR ABOARD (seed {seed}, {options.level.name})\n")
+  play.run(game.deal(seed, if options.second { :computer } else { :you }), options.level)
+  0
+}

@@ -12,7 +12,7 @@ pub const commands = """
   hint, help, quit
   """
 
-pub fn vehicle_table() -> Text {
+fn vehicle_table() -> Text {
   var rows: List<List<Text>> = [["", "squares", "tonnes", "fare"]]
   for kind in Kind.all {
     note = if kind.can_reverse { "" } else { "can't reverse" }
@@ -22,13 +22,13 @@ pub fn vehicle_table() -> Text {
   unicode.format_table(rows, [:left, :right, :right, :right]).trim_end()
 }
 
-pub const goal = """
+const goal = """
   Take turns parking one of the front {front_size} vehicles in your line. It has to drive
   there from the ramp, end up touching the bow or another vehicle, and keep the
   tilt within {max_tilt} either way. Whoever has more fares aboard at sailing wins.
   """
 
-pub const details = """
+const details = """
   Vehicles point at the bow, and come aboard in lanes B to E. They move a row at
   a time: forward, back, or forward into the next lane. A lane change needs both
   lanes clear for the vehicle's length and one row more.
@@ -41,6 +41,10 @@ pub const details = """
 
   On the deck, ### is yours, ::: is the computer's, and ^ marks the last drive.
   """
+
+pub fn welcome() -> Text { [goal, vehicle_table(), commands].join("\n\n") }
+
+pub fn help() -> Text { [goal, vehicle_table(), details, commands].join("\n\n") }
 
 pub fn not_at_front(kind: Kind) -> Text {
   "There's no {kind.name} in the front {front_size} of your line."

@@ -1,6 +1,23 @@
 #!/bin/sh
-# Runs the built program, $PROGRAM, in an empty folder.
+# Plays the built program, $PROGRAM, in an empty folder.
 set -eu
 
-"$PROGRAM" > out
-grep -qF '> can be picked' out
+# A whole game at the deepest search, with each hint played as it arrives through a pipe. It would
+# hang if a prompt were held back, so it has a time limit.
+mkfifo moves
+timeout 50 "$PROGRAM" --seed 18446744073709551615 --level hard < moves | tee game |
+  while IFS= read -r line; do
+    case $line in
+      'Your move?') if [ -n "${hint:-}" ]; then echo "$hint"; hint=; else echo hint; fi ;;
+      'Try: '*) hint=${line#Try: } ;;
+    esac
+  done > moves
+grep -q '^The ferry sails!$' game
+if grep "can't park at" game; then exit 1; fi
+
+# A line of ten million bytes, and one that isn't UTF-8, are just mistakes. CR LF ends a line, and
+# so does the end of the input.
+{ head -c 10000000 /dev/zero | tr '\0' x; printf '\n\377\000\ncar A1\r\nquit'; } > input
+"$PROGRAM" --seed 7 < input > out
+test "$(grep -c '^Type one of these' out)" = 2
+grep -q '^You park a car at A1' out

@@ -1,0 +1,127 @@
+// Plays one game over standard input and output, in whole lines.
+import io
+import ./commands
+import ./computer { Level }
+import ./deck { Obstacle }
+import ./ferry { Kind, Space }
+import ./game { Game, NotAtFront }
+import ./picture
+import ./words
+
+type Reply = moved | ask_again | quit
+
+pub fn run(take game: Game, level: Level) {
+  var input = io.stdin()
+  Console.print("{words.welcome()}\n")
+  Console.print(picture.after_turn(game))
+
+  while not game.has_sailed() {
+    if game.mover is :computer {
+      computer_turn(edit game, level)
+    } else if your_turn(edit game, edit input) is :quit {
+      Console.print("You leave the dock before the ferry sails.")
+      return
+    }
+
+    Console.print(picture.after_turn(game))
+  }
+
+  Console.print("\n{words.sailing(game)}")
+}
+
+fn computer_turn(edit game: Game, level: Level) {
+  match computer.choose(game, level) {
+    :park(placement) => park(edit game, placement.kind, placement.space) catch _ {
+      panic("the computer chooses only placements that the game allows")
+    }
+    :pass => pass(edit game)
+  }
+}
+
+// Asks until you've moved or quit. The end of the input counts as quitting.
+fn your_turn(edit game: Game, edit input: io.Reader) -> Reply {
+  proved require game.mover is :you
+
+  if game.placements().is_empty() {
+    pass(edit game)
+    return :moved
+  }
+
+  loop {
+    invariant game.mover is :you
+
+    Console.print("Your move?")
+    line = input.read_line() else return :quit
+    reply = obey(edit game, line.utf8_lossy())
+    if reply is not :ask_again { return reply }
+  }
+}
+
+fn obey(edit game: Game, line: Str) -> Reply {
+  proved require game.mover is :you
+
+  // A mistake or a question costs you nothing.
+  claim if succeeds and result is not :moved { identical(game, old game) }
+
+  command = commands.parse(line) else {
+    Console.print("Type one of these, with a square from A1 to F14:\n{words.commands}")
+    return :ask_again
+  }
+
+  match command {
+    :park(kind, space) => return try_parking(edit game, kind, space)
+    :pass => {
+      pass(edit game)
+      return :moved
+    }
+    :quit => return :quit
+    :show_spaces(kind) => show_spaces(game, kind)
+    :hint => show_hint(game)
+    :help => Console.print(words.help())
+  }
+
+  :ask_again
+}
+
+fn try_parking(edit game: Game, kind: Kind, space: Space) -> Reply {
+  park(edit game, kind, space) catch refusal {
+    Console.print(match refusal {
+      NotAtFront(_) => words.not_at_front(kind)
+      Obstacle(obstacle) => words.refusal(kind, space, obstacle)
+    })
+
+    return :ask_again
+  }
+
+  :moved
+}
+
+fn park(edit game: Game, kind: Kind, space: Space) {
+  before = game
+  game.park(kind, space)
+
+  vehicle = game.deck.parked.last() else panic("a vehicle was just parked")
+  Console.print("\n{words.parked(vehicle)}")
+  if words.stranded(before, game) is some(news) { Console.print(news) }
+}
+
+fn pass(edit game: Game) {
+  proved require game.mover is :you or game.is_stuck()
+
+  Console.print("\n{words.passing(game)}")
+  game.pass()
+}
+
+// This works for any vehicle, so that you can see where the computer's could go too.
+fn show_spaces(game: Game, kind: Kind) {
+  spaces = game.deck.spaces(kind)
+  if not spaces.is_empty() { Console.print(picture.with_choices(game, spaces)) }
+  Console.print(words.choices(kind, spaces))
+}
+
+fn show_hint(game: Game) {
+  Console.print(match computer.choose(game, :normal) {
+    :park(placement) => "Try: {placement.kind.name} {placement.space.name()}"
+    :pass => "Try: pass"
+  })
+}
