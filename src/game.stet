@@ -1,7 +1,7 @@
 // The duel: the queue, whose turn it is, the fares and the sailing.
 import random
 import ./deck { Deck }
-import ./ferry { Deckhand, Kind, Space }
+import ./ferry { Deckhand, Kind, Parked, Space }
 import ./rules { is_legal }
 
 // Each deckhand's line has these, so the seed decides only their order. There have to be too many
@@ -88,6 +88,11 @@ fn add_placements(edit found: List<Placement>, kind: Kind, spaces: [Space]) {
 pub fn Game.park(edit self, kind: Kind, space: Space) {
   claim succeeds == (old self).allows(kind, space)
   claim if fails { identical(self, old self) }
+  claim if succeeds {
+    any drive: List<Space> {
+      @deck.parked == old @deck.parked + [Parked { kind, owner: old @mover, space, drive }]
+    }
+  }
 
   // The mover earns that vehicle's fare, and it leaves the line, so it can't earn another.
   claim if succeeds {
