@@ -21,3 +21,13 @@ SPEC.md is a brief, so these were decided here. README.md gives the rules in ful
 5. The computer never passes while it has a legal placement.
 6. Fares count only the vehicles aboard, and each of those once.
 7. The same seed, options and moves give the same game.
+
+## Other rules that a player would notice
+- You start unless you give `--second`. Between equal searchers, the starter wins about 60% of games.
+- Without `--seed`, a seed is drawn and printed on the first line.
+- Commands can be in either case, and `trl` means `trailer`.
+- If your front three hold two of a kind, the one nearer the front is parked.
+- A vehicle's name alone shows the spaces for any kind, even one that you can't pick now.
+- The drive shown has the fewest lane changes, and then the fewest steps.
+- A hint is what the computer would play at the normal level. It's free, and never advises a pass.
+- `quit` or the end of the input leaves with no result, and exit code 0. A bad option exits with 2.
