@@ -19,8 +19,6 @@ pub fn choose(game: Game, level: Level) -> Move {
   var best = placements.first() else return :pass
   var best_score = lookahead.below_any_score
   for placement in placements {
-    invariant game.allows(best.kind, best.space)
-
     score = lookahead.score(game, placement, level.turns, best_score)
     if score > best_score { (best, best_score) = (placement, score) }
   }

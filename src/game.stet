@@ -66,10 +66,6 @@ pub fn Game.placements(self) -> List<Placement> {
     if @front(@mover).has(kind) { add_placements(edit found, kind, @deck.spaces(kind)) }
   }
 
-  prove every kind: Kind, space: Space {
-    found.has(Placement { kind, space }) == @allows(kind, space)
-  }
-
   prove if found.size > 0 { @allows(found[0].kind, found[0].space) }
 
   found

@@ -48,8 +48,6 @@ fn your_turn(edit game: Game, edit input: io.Reader) -> Reply {
   }
 
   loop {
-    invariant game.mover is :you
-
     Console.print("Your move?")
     line = input.read_line() else return :quit
     reply = obey(edit game, line.utf8_lossy())

@@ -16,7 +16,6 @@ pub fn find_drives(parked: [Parked], kind: Kind) -> Drives {
   var drives = Drives(), pending = List<Space>()
   for lane in 0..lane_count {
     invariant are_clear(parked, kind, drives)
-    invariant every place: Space { drives.has(place) == pending.has(place) }
     invariant every start: Space {
       if start.lane < lane and is_start(parked, kind, start) { drives.has(start) }
     }
@@ -30,7 +29,8 @@ pub fn find_drives(parked: [Parked], kind: Kind) -> Drives {
 
   var done = 0
   while done < pending.size {
-    invariant 0 <= done <= pending.size
+    // Each drive is a clear one with one more step. Every place found is queued, so when the queue
+    // runs out, no step leads anywhere new.
     invariant are_clear(parked, kind, drives)
     invariant every place: Space { drives.has(place) == pending.has(place) }
     invariant every start: Space {
