@@ -26,6 +26,8 @@ pub table Kind | length: Length | tonnes: Tonnes | fare: Fare | can_reverse: Boo
 pub type Deckhand = you | computer
 
 pub fn Deckhand.rival(self) -> Deckhand {
+  claim result != self
+
   if self is :you { :computer } else { :you }
 }
 

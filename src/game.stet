@@ -23,10 +23,16 @@ pub type Game {
 }
 
 pub fn Game.new(yours: [Kind], computers: [Kind], first: Deckhand) -> Game {
+  claim result.line(:you) == yours and result.line(:computer) == computers
+  claim result.mover == first and result.deck.parked.is_empty()
+
   Game { mover: first, your_line: yours, computer_line: computers }
 }
 
 pub fn deal(seed: u64, first: Deckhand) -> Game {
+  claim result.mover == first and result.deck.parked.is_empty()
+  claim every hand: Deckhand { is_permutation(result.line(hand), fleet) }
+
   var rng = random.new(seed), yours = copy fleet, computers = copy fleet
   rng.shuffle(edit yours)
   rng.shuffle(edit computers)
@@ -96,6 +102,12 @@ pub fn Game.park(edit self, kind: Kind, space: Space) {
       and @waiting(old @mover, kind) == (old self).waiting(old @mover, kind) - 1
   }
 
+  // Of two of a kind, the one nearer the front leaves. The rest stay, in their order.
+  claim if succeeds {
+    (old self).line(old @mover).find(kind) is some(at)
+      and @line(old @mover) == (old self).line(old @mover).without(at)
+  }
+
   claim if succeeds {
     @mover != old @mover
       and @fares(@mover) == (old self).fares(@mover)
@@ -114,6 +126,11 @@ pub fn Game.pass(edit self) {
   proved require @mover is :you or @is_stuck()
 
   claim identical(@deck, old @deck) and @mover != old @mover
+
+  // Only that vehicle leaves. The rest of the line stays in its order, and so does the rival's.
+  spec waited = old @line(@mover)
+  claim @line(old @mover) == if waited.is_empty() { [] } else { waited[1..] }
+  claim @line(@mover) == (old self).line(@mover)
 
   if not @line(@mover).is_empty() { @leave_line(0) }
   @mover = @mover.rival()
@@ -148,6 +165,19 @@ pub fn Game.has_sailed(self) -> Bool {
 
 // Level fares go to whoever parked the last vehicle. It's a draw only if the deck is empty.
 pub fn Game.winner(self) -> Deckhand? {
+  claim every hand: Deckhand {
+    (result == hand)
+      == (@fares(hand) > @fares(hand.rival())
+        or (@fares(hand) == @fares(hand.rival()) and @deck.parked.last()?.owner == hand))
+  }
+
+  // Nobody wins with less than the other, or with nothing aboard.
+  claim if result is some(champion) {
+    every hand: Deckhand { @fares(hand) <= @fares(champion) } and @fares(champion) > 0
+  }
+
+  claim (result is none) == @deck.parked.is_empty()
+
   margin = @fares(:you) - @fares(:computer)
   if margin > 0 { return :you }
   if margin < 0 { return :computer }

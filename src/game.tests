@@ -38,6 +38,23 @@ test "a vehicle that's turned away earns nothing" {
   expect game.has_sailed() and game.winner() == :computer
 }
 
+test "a pass turns away only the mover's first vehicle, if there is one" {
+  var game = Game([:van, :car, :bus, :car], [], :you)
+  game.pass()
+  expect game.line(:you) == [:car, :bus, :car] and game.mover == :computer
+
+  game.pass()
+  expect game.line(:you) == [:car, :bus, :car] and game.mover == :you
+}
+
+test "more fares win, whoever parked last" {
+  first = each(Deckhand.all)
+  var game = Game([:van, :car], [:van, :car], first)
+  game.park(:van, at("C1"))
+  game.park(:car, at("D1"))
+  expect game.winner() == first
+}
+
 test "level fares go to the last vehicle aboard" {
   first = each(Deckhand.all)
   var game = Game([:car], [:car], first)
