@@ -1,5 +1,5 @@
 // The vehicles aboard. Parking is the only way to add one, and nothing moves or removes one.
-import ./ferry { Deckhand, Kind, Parked, Space, lane_count, max_tilt, row_count }
+import ./ferry { Deckhand, Kind, Parked, Space, lane_count, leverage, max_tilt, row_count }
 import ./routes
 import ./rules { covers, is_clear_drive, is_legal, is_vacant }
 import ./steering
@@ -14,6 +14,8 @@ pub type Deck { pub readonly parked: List<Parked> = [] }
   claim every at, vehicle in @parked {
     is_clear_drive(@parked[..at], vehicle.kind, vehicle.drive, vehicle.space)
   }
+  // Each touched the bow or another vehicle when it was parked.
+  claim every at, vehicle in @parked { rules.is_lashed(@parked[..at], vehicle.kind, vehicle.space) }
   // None hangs over the stern, and the deck isn't tipped too far.
   claim every vehicle in @parked { vehicle.space.row + vehicle.kind.length <= row_count }
   claim -max_tilt <= rules.tilt_of(@parked) <= max_tilt
@@ -31,6 +33,23 @@ pub type Obstacle =
   | not_lashed
   | no_drive
 
+// Whether this is a true reason to refuse the placement.
+spec fn Obstacle.is_true(self, parked: [Parked], kind: Kind, space: Space) -> Bool {
+  match self {
+    :overhangs => space.row + kind.length > row_count
+    :taken(other_kind, nose) => {
+      is_aboard = parked.any(other => other.kind == other_kind and other.space == nose)
+      is_aboard and any row in space.row..space.row + kind.length {
+        covers(other_kind, nose, space.lane, row)
+      }
+    }
+    :tips(tilt) => tilt == rules.tilt_of(parked) + kind.tonnes * leverage(space.lane)
+      and not (-max_tilt <= tilt <= max_tilt)
+    :not_lashed => not rules.is_lashed(parked, kind, space)
+    :no_drive => every drive: List<Space> { not is_clear_drive(parked, kind, drive, space) }
+  }
+}
+
 pub fn Deck.new() -> Deck { Deck {} }
 
 // Every legal space for this kind of vehicle, from the bow to the stern.
@@ -46,6 +65,7 @@ pub fn Deck.spaces(self, kind: Kind) -> List<Space> {
 pub fn Deck.park(edit self, kind: Kind, owner: Deckhand, space: Space) {
   claim succeeds == is_legal(old @parked, kind, space)
   claim if fails { @parked == old @parked }
+  claim if fails Obstacle(reason) { reason.is_true(@parked, kind, space) }
   claim if succeeds {
     any drive: List<Space> {
       @parked == old @parked + [Parked { kind, owner, space, drive }]
@@ -63,7 +83,12 @@ pub fn Deck.park(edit self, kind: Kind, owner: Deckhand, space: Space) {
 
 fn Deck.why_unreachable(self, kind: Kind, space: Space) -> Obstacle {
   in_the_way = @parked.first_where(other => steering.overlaps(other, kind, space.lane, space.row))
-  if in_the_way is some(other) { return :taken(other.kind, other.space) }
+  if in_the_way is some(other) {
+    // This is the first square that the two would share.
+    prove covers(other.kind, other.space, space.lane, max(space.row, other.space.row))
+
+    return :taken(other.kind, other.space)
+  }
 
   tilt = steering.tilt_with(@parked, kind, space.lane)
   if tilt.abs() > max_tilt { :tips(tilt) } else { :no_drive }
