@@ -1,23 +1,26 @@
 // Finds every place that a vehicle can be driven to, and a tidy way to each.
 import ./ferry { Kind, Parked, Space, lane_count, ramp_row }
-import ./rules { is_clear_drive, may_stand, may_step }
+import ./rules { is_as_tidy, is_clear_drive, may_stand, may_step }
 import ./steering
 
 // The drive to each place that the nose can get to.
 pub type Drives = Map<Space, List<Space>>
 
 pub fn find_drives(parked: [Parked], kind: Kind) -> Drives {
-  // Every drive that's found is clear, and no place that a clear drive leads to is missed.
+  // Every drive that's found is clear. No place that a clear drive leads to is missed, and no clear
+  // drive to it is tidier than the one that's found.
   claim are_clear(parked, kind, result)
   claim every drive: List<Space>, end: Space {
-    if is_clear_drive(parked, kind, drive, end) { result.has(end) }
+    if is_clear_drive(parked, kind, drive, end) { does_as_well(result, end, drive) }
   }
 
   var drives = Drives(), pending = List<Space>()
   for lane in 0..lane_count {
     invariant are_clear(parked, kind, drives)
     invariant every start: Space {
-      if start.lane < lane and is_start(parked, kind, start) { drives.has(start) }
+      if start.lane < lane and is_start(parked, kind, start) {
+        does_as_well(drives, start, [start])
+      }
     }
 
     if steering.can_stand(parked, kind, lane, ramp_row) {
@@ -34,17 +37,19 @@ pub fn find_drives(parked: [Parked], kind: Kind) -> Drives {
     invariant are_clear(parked, kind, drives)
     invariant every place: Space { drives.has(place) == pending.has(place) }
     invariant every start: Space {
-      if is_start(parked, kind, start) { drives.has(start) }
+      if is_start(parked, kind, start) { does_as_well(drives, start, [start]) }
     }
 
-    invariant every at in 0..done { is_explored(parked, kind, drives, pending[at]) }
+    invariant every place: Space {
+      pending[done..].has(place) or is_explored(parked, kind, drives, place)
+    }
 
     explore(parked, kind, pending[done], edit drives, edit pending)
     done += 1
   }
 
   prove every drive: List<Space>, end: Space {
-    if is_clear_drive(parked, kind, drive, end) { drives.has(end) }
+    if is_clear_drive(parked, kind, drive, end) { does_as_well(drives, end, drive) }
   } by {
     misses_nothing(parked, kind, drives, drive, end)
   }
@@ -65,15 +70,22 @@ fn explore(
 
   claim are_clear(parked, kind, drives) and is_explored(parked, kind, drives, from)
   claim every place: Space { drives.has(place) == pending.has(place) }
+
+  // A drive only ever gets tidier, and its place is then queued.
+  claim every place, drive in old drives { does_as_well(drives, place, drive) }
   claim every place: Space {
-    if (old drives).has(place) { drives.has(place) }
+    drives.get(place) == (old drives).get(place) or pending[old pending.size..].has(place)
   }
 
   claim pending.size >= old pending.size
   claim every at in 0..old pending.size { pending[at] == (old pending)[at] }
 
   so_far = drives.get(from) else panic("a place is queued only once it has a drive")
-  for to in next_places(parked, kind, from) {
+  nearby = next_places(parked, kind, from)
+  for at, to in nearby {
+    invariant drives.get(from) == so_far
+    invariant every tried in nearby[..at] { does_as_well(drives, tried, so_far + [tried]) }
+
     drive = so_far + [to]
     if drives.get(to) is some(known) and effort(known) <= effort(drive) { continue }
     drives[to] = drive
@@ -102,6 +114,8 @@ fn next_places(parked: [Parked], kind: Kind, from: Space) -> List<Space> {
 
 // The tidiest drive has the fewest lane changes, and then the fewest steps.
 fn effort(drive: [Space]) -> (Int, Int) {
+  claim result.0 == rules.lane_changes(drive) and result.1 == drive.size
+
   var lane_changes = 0
   for at in 1..drive.size { lane_changes += Int(drive[at].lane != drive[at - 1].lane) }
   (lane_changes, drive.size)
@@ -115,23 +129,30 @@ spec fn is_start(parked: [Parked], kind: Kind, place: Space) -> Bool {
   place.row == ramp_row and may_stand(parked, kind, place.lane, place.row)
 }
 
+// There's a drive to `end` that's at least as tidy as this one.
+pub spec fn does_as_well(drives: Drives, end: Space, drive: [Space]) -> Bool {
+  drives.get(end) is some(known) and is_as_tidy(known, drive)
+}
+
+// No step from here leads anywhere new, or makes a tidier drive.
 spec fn is_explored(parked: [Parked], kind: Kind, drives: Drives, from: Space) -> Bool {
   every to: Space {
-    if may_step(parked, kind, from, to) { drives.has(to) }
+    if drives.get(from) is some(so_far) and may_step(parked, kind, from, to) {
+      does_as_well(drives, to, so_far + [to])
+    }
   }
 }
 
-// A set of places that holds the ramp, and that no step leads out of, holds every drive's end.
+// If the drives begin at the ramp, and no single step improves on them, then no whole drive does.
 proof fn misses_nothing(parked: [Parked], kind: Kind, drives: Drives, drive: [Space], end: Space) {
+  require are_clear(parked, kind, drives)
   require every start: Space {
-    if is_start(parked, kind, start) { drives.has(start) }
+    if is_start(parked, kind, start) { does_as_well(drives, start, [start]) }
   }
 
-  require every from: Space {
-    if drives.has(from) { is_explored(parked, kind, drives, from) }
-  }
+  require every from: Space { is_explored(parked, kind, drives, from) }
 
-  claim if is_clear_drive(parked, kind, drive, end) { drives.has(end) }
+  claim if is_clear_drive(parked, kind, drive, end) { does_as_well(drives, end, drive) }
 
   if drive.size > 1 {
     misses_nothing(parked, kind, drives, drive[..drive.size - 1], drive[drive.size - 2])

@@ -14,6 +14,19 @@ test "a drive steers round what's in the way" {
   expect drive_to("car B13, car C13, car D13", :car, "D9") == "E14 E13 E12 E11 E10 D9"
 }
 
+test "a longer drive is chosen if it has fewer lane changes" {
+  // By way of lane F it's two steps shorter, with one lane change more.
+  expect drive_to("car D9, car C12, car C8, car F3, car E9", :car, "D5")
+    == "B14 B13 B12 B11 B10 B9 B8 B7 B6 C5 D4 D5"
+}
+
+// The search tries short drives first, so the drives that it finds seldom show this.
+test "of two drives with as many lane changes, the one with fewer steps is tidier" {
+  direct = ["C6", "D5"].map(name => at(name))
+  overshooting = ["C6", "C5", "D4", "D5"].map(name => at(name))
+  expect effort(direct) < effort(overshooting)
+}
+
 test "a van can reverse into the stern corner, and a trailer can't" {
   expect drive_to("", :van, "A12") == "B14 B13 B12 A11 A12"
   expect drive_to("trailer E1", :trailer, "A9") is not none

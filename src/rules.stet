@@ -59,3 +59,17 @@ pub spec fn is_legal(parked: [Parked], kind: Kind, space: Space) -> Bool {
     and is_lashed(parked, kind, space)
     and any drive: List<Space> { is_clear_drive(parked, kind, drive, space) }
 }
+
+pub spec fn lane_changes(drive: [Space]) -> Int {
+  claim result >= 0
+
+  if drive.size < 2 { return 0 }
+  last = drive.size - 1
+  lane_changes(drive[..last]) + Int(drive[last].lane != drive[last - 1].lane)
+}
+
+// Fewer lane changes are tidier, and then fewer steps.
+pub spec fn is_as_tidy(drive: [Space], other: [Space]) -> Bool {
+  lane_changes(drive) < lane_changes(other)
+    or (lane_changes(drive) == lane_changes(other) and drive.size <= other.size)
+}
