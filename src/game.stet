@@ -55,6 +55,21 @@ pub spec fn Game.is_stuck(self) -> Bool {
   every kind: Kind, space: Space { not @allows(kind, space) }
 }
 
+// Whether this is the game after `before`'s mover has made this move, and nothing else has
+// happened.
+pub spec fn Game.follows(self, before: Game, move: Move) -> Bool {
+  waited = before.line(before.mover)
+  @mover != before.mover and @line(@mover) == before.line(@mover) and match move {
+    :park(Placement { kind, space }) => waited.find(kind) is some(at)
+      and @line(before.mover) == waited.without(at)
+      and any drive: List<Space> {
+        @deck.parked == before.deck.parked + [Parked { kind, owner: before.mover, space, drive }]
+      }
+    :pass => @deck.parked == before.deck.parked
+      and @line(before.mover) == if waited.is_empty() { [] } else { waited[1..] }
+  }
+}
+
 pub fn Game.placements(self) -> List<Placement> {
   claim every placement: Placement {
     result.has(placement) == @allows(placement.kind, placement.space)
@@ -153,10 +168,14 @@ pub fn Game.fares(self, hand: Deckhand) -> Int {
 }
 
 // The ferry sails when nothing in either line has a space, however far back it's waiting.
-pub fn Game.has_sailed(self) -> Bool {
-  claim result == every kind: Kind, space: Space {
+pub spec fn Game.is_over(self) -> Bool {
+  every kind: Kind, space: Space {
     if @your_line.has(kind) or @computer_line.has(kind) { not is_legal(@deck.parked, kind, space) }
   }
+}
+
+pub fn Game.has_sailed(self) -> Bool {
+  claim result == @is_over()
 
   Kind.all.all(
     kind => not (@your_line.has(kind) or @computer_line.has(kind)) or @deck.spaces(kind).is_empty()

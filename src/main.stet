@@ -14,6 +14,19 @@ data Options {
 Options is cli.Cli { level as "--level" }
 
 fn main() -> u8 {
+  // The game is played as the options ask.
+  claim before game.deal(seed, first) {
+    any cli.read<Options>(_, _, _, _, _) returned options {
+      (first is :computer) == options.second and (options.seed is none or options.seed == seed)
+    }
+  }
+
+  claim before play.run(dealt, level) {
+    (any cli.read<Options>(_, _, _, _, _) returned options { level == options.level })
+      and last game.deal returned fresh
+      and identical(dealt, fresh)
+  }
+
   options = cli.read<Options>("last-car-aboard") catch e { return cli.report(e) }
   seed = options.seed else u64(Random.below(1_000_000))  // That's short enough to type again.
 

@@ -1,6 +1,7 @@
 // These tests run the real main on a simulated machine.
 import server/scenarios { CommandResult, run_command }
-import ./ferry { Kind, Space, lane_count, row_count }
+import ./ferry { Deckhand, Kind, Space, lane_count, row_count }
+import ./game { Move }
 
 fn with_machine(scene: fn()) { scenarios.run(main, autostart: false, scene) }
 
@@ -55,6 +56,91 @@ test "a whole game prints the deck each turn, and totals the fares of what's dra
     expect sails == "The ferry sails!"
     expect yours.words().get(1) == "${fares_in_picture(output, "###")}"
     expect computers.words().get(1) == "${fares_in_picture(output, ":::")}"
+  })
+}
+
+// The lines that tell of a turn, up to the fare or the vehicle that's turned away.
+fn turns_told(output: Str) -> List<Text> {
+  output.lines().filter_map(line => {
+    if line.cut_text(" for $") is (parking, some(_)) { return Text(parking) }
+    if line.ends_with("turned away.") { Text(line.cut('.').0) } else { none }
+  })
+}
+
+fn command(move: Move) -> Text {
+  :park(placement) = move else return "pass"
+  "{placement.kind.name} {placement.space.name()}"
+}
+
+fn told(mover: Deckhand, move: Move) -> Text {
+  match (mover, move) {
+    (:you, :park(_)) => "You park a {command(move).replace(" ", " at ")}"
+    (:computer, :park(_)) => "The computer parks a {command(move).replace(" ", " at ")}"
+    (:you, :pass) => "You have nothing that can park, so you pass"
+    (:computer, :pass) => "The computer has nothing that can park, so it passes"
+  }
+}
+
+test "you start, unless you give --second" with scenarios {
+  with_machine(() => {
+    expect turns_told(transcript("--seed 7", "car A1\n"))[0] == "You park a car at A1"
+    expect turns_told(transcript("--seed 7 --second", "car A1\n"))[0]
+      .starts_with("The computer parks")
+  })
+}
+
+test "the computer plays at the level that's asked for, which is normal by default" with scenarios {
+  // Each level opens this deal in its own way.
+  openings =
+    Level.all.map(level => told(:computer, computer.choose(game.deal(2, :computer), level)))
+  expect Set.of(openings).size == 3
+
+  with_machine(() => {
+    for level in Level.all {
+      output = transcript("--seed 2 --second --level {level.name}", "")
+      expect output.starts_with("LAST CAR ABOARD (seed 2, {level.name})\n")
+      expect turns_told(output) == [openings[Int(level)]]
+    }
+
+    expect transcript("--seed 2 --second", "") == transcript("--seed 2 --second --level normal", "")
+  })
+}
+
+// Every turn of a game between the hints and the easy level, played without the terminal.
+fn hints_against_easy(seed: u64) -> List<(Deckhand, Move)> {
+  var replay = game.deal(seed, :you), turns = List<(Deckhand, Move)>()
+  while not replay.has_sailed() {
+    move = computer.choose(replay, if replay.mover is :you { :normal } else { :easy })
+    turns.push((replay.mover, move))
+    match move {
+      :park(placement) => replay.park(placement.kind, placement.space)
+      :pass => replay.pass()
+    }
+  }
+
+  turns
+}
+
+test "a game played by the hints tells every turn, and asks only when you can park" with scenarios {
+  with_machine(() => {
+    var outputs = ""
+    for seed in [1, 2, 17, 22, 124] {
+      turns = hints_against_easy(u64(seed))
+      moves = turns
+        .filter(((mover, move)) => mover is :you and move is not :pass)
+        .map(turn => command(turn.1))
+      output =
+        transcript("--seed {seed} --level easy", moves.map(move => "hint\n{move}\n").join(""))
+
+      expect turns_told(output) == turns.map(((mover, move)) => told(mover, move))
+      expect pictures(output) == turns.size + 1
+      expect output.lines().filter_map(line => line.strip_prefix("Try: ")).join(",")
+        == moves.join(",")
+      outputs.add(output)
+    }
+
+    // These games have to include a forced pass by each side, and a win for you.
+    for said in ["so you pass.", "so it passes.", "\nYou win!\n"] { expect outputs.contains(said) }
   })
 }
 

@@ -4,13 +4,22 @@ import ./commands
 import ./computer { Level }
 import ./deck { Obstacle }
 import ./ferry { Kind, Space }
-import ./game { Game, NotAtFront }
+import ./game { Game, NotAtFront, Placement }
 import ./picture
 import ./words
 
 type Reply = moved | ask_again | quit
 
 pub fn run(take game: Game, level: Level) {
+  // The computer plays at the level that was asked for.
+  claim before computer_turn(_, asked) { asked == level }
+
+  // Turns go on until the ferry sails or you quit, and there's a result only if it sails.
+  claim before computer_turn(now, _) { not now.is_over() }
+  claim before your_turn(now, _) { not now.is_over() }
+  claim before words.sailing(final) { final.is_over() }
+  claim if succeeds { (words.sailing called) != (your_turn returned :quit) }
+
   var input = io.stdin()
   Console.print("{words.welcome()}\n")
   Console.print(picture.after_turn(game))
@@ -30,6 +39,11 @@ pub fn run(take game: Game, level: Level) {
 }
 
 fn computer_turn(edit game: Game, level: Level) {
+  proved require game.mover is :computer
+
+  claim before computer.choose(seen, asked) { identical(seen, old game) and asked == level }
+  claim any computer.choose returned move { game.follows(old game, move) }
+
   match computer.choose(game, level) {
     :park(placement) => park(edit game, placement.kind, placement.space) catch _ {
       panic("the computer chooses only placements that the game allows")
@@ -41,6 +55,19 @@ fn computer_turn(edit game: Game, level: Level) {
 // Asks until you've moved or quit. The end of the input counts as quitting.
 fn your_turn(edit game: Game, edit input: io.Reader) -> Reply {
   proved require game.mover is :you
+
+  // A pass is made for you only if you have nothing that can park. Otherwise nothing changes but by
+  // the one command that moves.
+  claim before obey(now, _) { identical(now, old game) }
+  claim if succeeds {
+    if (old game).is_stuck() {
+      result is :moved and game.follows(old game, :pass)
+    } else if result is :moved {
+      any obey(left, _) returned :moved { identical(game, left) }
+    } else {
+      result is :quit and identical(game, old game)
+    }
+  }
 
   if game.placements().is_empty() {
     pass(edit game)
@@ -56,7 +83,18 @@ fn your_turn(edit game: Game, edit input: io.Reader) -> Reply {
 }
 
 fn obey(edit game: Game, line: Str) -> Reply {
-  proved require game.mover is :you
+  proved require game.mover is :you and not game.is_stuck()
+
+  // You move exactly when you ask for a pass or an allowed placement, and it's that move.
+  claim if succeeds {
+    match commands.parse(line) {
+      some(:park(kind, space)) => (result is :moved) == (old game).allows(kind, space)
+        and (result is not :moved or game.follows(old game, :park(Placement { kind, space })))
+      some(:pass) => result is :moved and game.follows(old game, :pass)
+      some(:quit) => result is :quit
+      else => result is :ask_again
+    }
+  }
 
   // A mistake or a question costs you nothing.
   claim if succeeds and result is not :moved { identical(game, old game) }
@@ -118,6 +156,11 @@ fn show_spaces(game: Game, kind: Kind) {
 }
 
 fn show_hint(game: Game) {
+  proved require not game.is_stuck()
+
+  claim before computer.choose(seen, level) { identical(seen, game) and level is :normal }
+  claim computer.choose never returned :pass
+
   Console.print(match computer.choose(game, :normal) {
     :park(placement) => "Try: {placement.kind.name} {placement.space.name()}"
     :pass => "Try: pass"
