@@ -112,6 +112,17 @@ pub fn passing(game: Game) -> Text {
 }
 
 pub fn sailing(game: Game) -> Text {
+  // The last line names the deckhand with more fares, or else the one who parked last.
+  spec lead = game.fares(:you) - game.fares(:computer)
+  claim if lead > 0 { result.ends_with("\nYou win!") }
+  claim if lead < 0 { result.ends_with("\nThe computer wins.") }
+  claim if lead == 0 and game.deck.parked.last() is some(last) {
+    match last.owner {
+      :you => result.ends_with("\nYou win with the last vehicle aboard!")
+      :computer => result.ends_with("\nThe computer wins with the last vehicle aboard.")
+    }
+  }
+
   is_level = game.fares(:you) == game.fares(:computer)
   how = if is_level { " with the last vehicle aboard" } else { "" }
   verdict = match game.winner() {

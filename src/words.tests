@@ -23,6 +23,29 @@ test "each refusal says what's wrong" {
   expect refusal(:bus, at("C12"), obstacle) == "The bus can't park at C12: {reason}."
 }
 
+// You park first, and the computer last.
+fn after_one_each(yours: Kind, computers: Kind) -> Game {
+  var game = Game([yours], [computers], :you)
+  game.park(yours, at("C1"))
+  game.park(computers, at("D1"))
+  game
+}
+
+test "the sailing names the winner" {
+  expect sailing(after_one_each(:bus, :van)) == """
+    The ferry sails!
+      You        $70  1 bus
+      Computer   $40  1 van
+    You win!
+    """
+  expect sailing(after_one_each(:van, :bus)).ends_with("\nThe computer wins.")
+  expect sailing(Game([], [], :you)).ends_with("\nNobody loaded anything, so it's a draw.")
+
+  var level = Game([:bus, :bus], [:bus, :bus], :computer)
+  for space in ["C1", "D1", "B1", "E1"] { level.park(:bus, at(space)) }
+  expect sailing(level).ends_with("$140  2 buses\nYou win with the last vehicle aboard!")
+}
+
 test "a game is told from the blocking van to the sailing" {
   var game = Game([:trailer, :van, :van, :bus, :trailer], [:trailer, :van, :van, :car], :you)
   expect passing(game) == "You pass. A trailer is turned away."
