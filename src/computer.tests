@@ -1,24 +1,19 @@
 import ./ferry { Deckhand, Kind }
 import ./game { Placement, deal }
-import ./samples { at }
+import ./samples { at, obstacles }
 
 // Your side is played by the computer too.
 fn play_out(seed: u64, first: Deckhand, yours: Level, computers: Level) -> Game {
   var game = deal(seed, first)
   while not game.has_sailed() {
-    match choose(game, if game.mover is :you { yours } else { computers }) {
-      :park(placement) => game.park(placement.kind, placement.space)
-      :pass => game.pass()
-    }
+    game = after(game, choose(game, if game.mover is :you { yours } else { computers }))
   }
 
   game
 }
 
 fn strands_trailer(game: Game, placement: Placement) -> Bool {
-  var next = copy game
-  next.park(placement.kind, placement.space)
-  next.deck.spaces(:trailer).is_empty()
+  after(game, :park(placement)).deck.spaces(:trailer).is_empty()
 }
 
 test "it finds one of the few spaces that strand your trailer" {
@@ -32,6 +27,66 @@ test "it finds one of the few spaces that strand your trailer" {
 
   :park(chosen) = choose(game, each(Level.all)) else panic("it passed")
   expect strands_trailer(game, chosen)
+}
+
+// You and the computer have taken turns to park the listed vehicles, and these are still waiting.
+fn midgame(list: Str, yours: [Kind], computers: [Kind]) -> Game {
+  loaded = obstacles(list)
+  var lines: [List<Kind>; 2] = [[], []]
+  for turn, vehicle in loaded { lines[turn % 2].push(vehicle.kind) }
+
+  var game = Game(lines[0] + yours, lines[1] + computers, :you)
+  for vehicle in loaded { game.park(vehicle.kind, vehicle.space) }
+  game
+}
+
+fn after(game: Game, move: Move) -> Game {
+  var next = copy game
+  match move {
+    :park(placement) => next.park(placement.kind, placement.space)
+    :pass => next.pass()
+  }
+
+  next
+}
+
+// Whether any way of playing gets your trailer aboard against this level. It tries them all.
+fn can_board_trailer(game: Game, level: Level) -> Bool {
+  if game.has_sailed() or not game.line(:you).has(:trailer) { return false }
+  if game.mover is :computer {
+    return can_board_trailer(after(game, choose(game, level)), level)
+  }
+
+  placements = game.placements()
+  placements.any(placement => placement.kind is :trailer)
+    or placements.any(placement => can_board_trailer(after(game, :park(placement)), level))
+    or can_board_trailer(after(game, :pass), level)
+}
+
+test "normal and hard strand a trailer in two moves, whatever you do, and easy doesn't" {
+  game = midgame(
+    "van E1, trailer D1, trailer A1, van C5, car F1, bus D7, van D11",
+    yours: [:car, :van, :car, :trailer],
+    computers: [:van, :bus],
+  )
+  expect not game.placements().any(placement => strands_trailer(game, placement))
+
+  expect can_board_trailer(game, :easy)
+  expect not can_board_trailer(game, :normal)
+  expect not can_board_trailer(game, :hard)
+}
+
+test "only hard sees far enough to strand a trailer that's fifth in your line" {
+  game = midgame(
+    "car D1, trailer D3, bus C3, car B6, car E6, van A6, van C7",
+    yours: [:car, :car, :car, :car, :trailer],
+    computers: [:bus, :car, :bus],
+  )
+  expect not game.placements().any(placement => strands_trailer(game, placement))
+
+  expect can_board_trailer(game, :easy)
+  expect can_board_trailer(game, :normal)
+  expect not can_board_trailer(game, :hard)
 }
 
 test "it passes only when none of its front three has a space" {
