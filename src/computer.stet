@@ -12,6 +12,7 @@ pub table Level | turns: Int {
 pub fn choose(game: Game, level: Level) -> Move {
   claim (result is :pass) == game.is_stuck()
   claim if result is :park(placement) { game.allows(placement.kind, placement.space) }
+  claim before lookahead.score(seen, _, turns, _) { identical(seen, game) and turns == level.turns }
 
   // Of two that score the same it takes the first, which is the longer or the nearer the bow.
   placements =

@@ -89,6 +89,25 @@ test "only hard sees far enough to strand a trailer that's fifth in your line" {
   expect not can_board_trailer(game, :hard)
 }
 
+fn rank(game: Game, placement: Placement, turns: Int) -> (Int, Int, Int) {
+  score = lookahead.score(game, placement, turns, lookahead.below_any_score)
+  (score, placement.kind.length, -placement.space.row)
+}
+
+test "the levels look 1, 3 and 6 turns ahead" {
+  expect Level.all.map(level => level.turns) == [1, 3, 6]
+}
+
+test "it takes the best score, and of equals the longer vehicle, and then the nearer the bow" {
+  level = each(Level.easy, Level.normal)
+  var game = deal(u64(each(0..4)), :you)
+  while choose(game, level) is :park(chosen) {
+    ranks = game.placements().map(placement => rank(game, placement, level.turns))
+    expect ranks.max() == rank(game, chosen, level.turns)
+    game = after(game, :park(chosen))
+  }
+}
+
 test "it passes only when none of its front three has a space" {
   loaded: List<Kind> = [:trailer, :van, :van]
   has_car_in_front = each(true, false)

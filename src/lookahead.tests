@@ -1,34 +1,48 @@
 import random
 import ./game { deal }
+import ./samples { obstacles }
 
-// Plain minimax on the real game, with no pruning, bitboards or undoing, played to the sailing.
-fn solved(game: Game) -> Int {
+// No game has more turns than this.
+const to_the_sailing = 20
+
+// Plain minimax on the real game, with no pruning, bitboards or undoing.
+fn solved(game: Game, turns: Int) -> Int {
+  lead = game.fares(game.mover) - game.fares(game.mover.rival())
   if game.has_sailed() {
-    lead = game.fares(game.mover) - game.fares(game.mover.rival())
     return lead * dollar + if game.winner() == game.mover { sure_win } else { -sure_win }
   }
 
+  if turns == 0 {
+    return lead * dollar + guess(game, game.mover) - guess(game, game.mover.rival())
+  }
+
   placements = game.placements()
-  var scores = placements.map(placement => solved_after(game, placement))
+  var scores = placements.map(placement => solved_after(game, placement, turns))
   if placements.is_empty() or game.mover is :you {
     var next = copy game
     next.pass()
-    scores.push(-solved(next))
+    scores.push(-solved(next, turns - 1))
   }
 
   scores.max() else panic("a pass is always possible")
 }
 
-fn solved_after(game: Game, placement: Placement) -> Int {
+fn solved_after(game: Game, placement: Placement, turns: Int) -> Int {
   var next = copy game
   next.park(placement.kind, placement.space)
-  -solved(next)
+  -solved(next, turns - 1)
 }
 
-test "near the end, the search agrees with plain minimax on the real game" {
-  seed = each(0..24)
+// This is the search's own guess, since its weights are a matter of tuning. It has its own test.
+fn guess(game: Game, hand: Deckhand) -> Int {
+  queue = Queue { lines: [copy game.line(:you), copy game.line(:computer)] }
+  queue.prospects(hand, queue.spaces_by_kind(Outlook(game.deck.parked)))
+}
+
+// A game that has been played at random until this many vehicles are waiting.
+fn with_waiting(count: Int, seed: Size) -> Game {
   var rng = random.new(seed), game = deal(u64(seed), Deckhand.all[seed % 2])
-  while game.line(:you).size + game.line(:computer).size > 4 {
+  while game.line(:you).size + game.line(:computer).size > count {
     if rng.choice(game.placements()) is some(placement) {
       game.park(placement.kind, placement.space)
     } else {
@@ -36,10 +50,42 @@ test "near the end, the search agrees with plain minimax on the real game" {
     }
   }
 
+  game
+}
+
+fn expect_score(game: Game, placement: Placement, turns: Int, exact: Int) {
+  expect score(game, placement, turns, below_any_score) == exact
+  expect score(game, placement, turns, exact - 1) == exact
+  expect score(game, placement, turns, exact) <= exact
+}
+
+test "near the end, the search agrees with plain minimax on the real game" {
+  game = with_waiting(4, each(0..24))
   for placement in game.placements() {
-    exact = solved_after(game, placement)
-    expect score(game, placement, 4, below_any_score) == exact
-    expect score(game, placement, 4, exact - 1) == exact
-    expect score(game, placement, 4, exact) <= exact
+    expect_score(game, placement, 4, solved_after(game, placement, to_the_sailing))
   }
+}
+
+test "with longer lines, the search agrees with plain minimax that stops as soon" {
+  (waiting, turns) = each((18, 1), (14, 2), (11, 3))
+  game = with_waiting(waiting, each(0..12))
+  placements = game.placements()
+  for placement in placements.first_items(1) + placements.last_items(1) {
+    expect_score(game, placement, turns, solved_after(game, placement, turns))
+  }
+}
+
+// The guess for this line of yours, on a deck with these vehicles.
+fn guess_with(list: Str, line: [Kind]) -> Int {
+  queue = Queue { lines: [copy line, []] }
+  queue.prospects(:you, queue.spaces_by_kind(Outlook(obstacles(list))))
+}
+
+test "the guess likes a big fare, the front of the line and open lanes, and not a stranded vehicle" {
+  expect guess_with("", [:trailer]) > guess_with("", [:bus])
+  expect guess_with("", [:trailer, :car]) > guess_with("", [:car, :trailer])
+  expect guess_with("", [:trailer]) > guess_with("car D1", [:trailer]) > 0
+
+  closed = "trailer C1, trailer D5, van D10, van C10, van B10, van E10"
+  expect guess_with(closed, [:car, :trailer]) == guess_with(closed, [:car]) > 0
 }
