@@ -29,7 +29,7 @@ pub fn Game.new(yours: [Kind], computers: [Kind], first: Deckhand) -> Game {
   Game { mover: first, your_line: yours, computer_line: computers }
 }
 
-pub fn deal(seed: u64, first: Deckhand) -> Game {
+pub fn deal(seed: u64, first: Deckhand) -> Game uses nothing {
   claim result.mover == first and result.deck.parked.is_empty()
   claim every hand: Deckhand { is_permutation(result.line(hand), fleet) }
 

@@ -9,6 +9,16 @@ test "a seed deals the same queue each time, and both lines get the whole fleet"
   }
 }
 
+fn names(line: [Kind]) -> Text { line.map(kind => kind.name).join(" ") }
+
+// Players note a seed to play it again, so a later version has to deal it the same way.
+test "these seeds keep their queues" {
+  expect names(deal(7, :you).line(:you)) == "car trailer car car van van trailer bus car bus"
+  expect names(deal(7, :you).line(:computer)) == "trailer car car trailer car bus bus van van car"
+  expect names(deal(u64.max_value(), :you).line(:you))
+    == "car bus car car trailer car trailer van bus van"
+}
+
 test "seeds differ, and so do the two lines" {
   expect deal(1, :you).line(:you) != deal(2, :you).line(:you)
   expect deal(1, :you).line(:you) != deal(1, :you).line(:computer)

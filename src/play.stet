@@ -10,7 +10,9 @@ import ./words
 
 type Reply = moved | ask_again | quit
 
-pub fn run(take game: Game, level: Level) {
+// It has no clock and no random numbers, so the same deal, level and input give the same game.
+// `files.read` is for input that's redirected from a file.
+pub fn run(take game: Game, level: Level) uses Console, Stdin, files.read {
   // The computer plays at the level that was asked for.
   claim before computer_turn(_, asked) { asked == level }
 
