@@ -71,6 +71,8 @@ pub spec fn Game.follows(self, before: Game, move: Move) -> Bool {
 }
 
 pub fn Game.placements(self) -> List<Placement> {
+  claim never panics
+  claim terminates
   claim every placement: Placement {
     result.has(placement) == @allows(placement.kind, placement.space)
   }
@@ -103,6 +105,8 @@ fn add_placements(edit found: List<Placement>, kind: Kind, spaces: [Space]) {
 
 // Parks the first such vehicle in the mover's line, and ends the turn.
 pub fn Game.park(edit self, kind: Kind, space: Space) {
+  claim never panics
+  claim terminates
   claim succeeds == (old self).allows(kind, space)
   claim if fails { identical(self, old self) }
   claim if succeeds {
@@ -140,6 +144,8 @@ pub fn Game.pass(edit self) {
   // The computer never passes while it has a legal placement.
   proved require @mover is :you or @is_stuck()
 
+  claim never panics
+  claim terminates
   claim identical(@deck, old @deck) and @mover != old @mover
 
   // Only that vehicle leaves. The rest of the line stays in its order, and so does the rival's.
@@ -175,6 +181,8 @@ pub spec fn Game.is_over(self) -> Bool {
 }
 
 pub fn Game.has_sailed(self) -> Bool {
+  claim never panics
+  claim terminates
   claim result == @is_over()
 
   Kind.all.all(

@@ -32,6 +32,13 @@ pub fn find_drives(parked: [Parked], kind: Kind) -> Drives {
 
   var done = 0
   while done < pending.size {
+    decreases (
+      place_count - drives.size,
+      all_lane_changes(drives),
+      all_steps(drives),
+      pending.size - done,
+    )
+
     // Each drive is a clear one with one more step. Every place found is queued, so when the queue
     // runs out, no step leads anywhere new.
     invariant are_clear(parked, kind, drives)
@@ -44,7 +51,9 @@ pub fn find_drives(parked: [Parked], kind: Kind) -> Drives {
       pending[done..].has(place) or is_explored(parked, kind, drives, place)
     }
 
+    proof has_few_places(drives)
     explore(parked, kind, pending[done], edit drives, edit pending)
+    proof has_few_places(drives)
     done += 1
   }
 
@@ -77,6 +86,8 @@ fn explore(
     drives.get(place) == (old drives).get(place) or pending[old pending.size..].has(place)
   }
 
+  claim has_improved(drives, old drives)
+    or (identical(drives, old drives) and pending.size == old pending.size)
   claim pending.size >= old pending.size
   claim every at in 0..old pending.size { pending[at] == (old pending)[at] }
 
@@ -84,6 +95,8 @@ fn explore(
   nearby = next_places(parked, kind, from)
   for at, to in nearby {
     invariant drives.get(from) == so_far
+    invariant has_improved(drives, old drives)
+      or (identical(drives, old drives) and pending.size == old pending.size)
     invariant every tried in nearby[..at] { does_as_well(drives, tried, so_far + [tried]) }
 
     drive = so_far + [to]
@@ -157,4 +170,27 @@ proof fn misses_nothing(parked: [Parked], kind: Kind, drives: Drives, drive: [Sp
   if drive.size > 1 {
     misses_nothing(parked, kind, drives, drive[..drive.size - 1], drive[drive.size - 2])
   }
+}
+
+const place_count = lane_count * (ramp_row + 1)
+
+spec fn all_lane_changes(drives: Drives) -> Int {
+  drives.values().sum(drive => rules.lane_changes(drive))
+}
+
+spec fn all_steps(drives: Drives) -> Int { drives.values().sum(drive => drive.size) }
+
+// A new place was found, or else a drive got tidier. Neither can go on forever.
+spec fn has_improved(drives: Drives, before: Drives) -> Bool {
+  drives.size > before.size
+    or (drives.size == before.size and all_lane_changes(drives) < all_lane_changes(before))
+    or (drives.size == before.size
+      and all_lane_changes(drives) == all_lane_changes(before)
+      and all_steps(drives) < all_steps(before))
+}
+
+proof fn has_few_places(drives: Drives) {
+  claim drives.size <= place_count
+
+  pigeonhole_in_range(drives.keys(), place => place.row * lane_count + place.lane, 0, place_count)
 }
