@@ -10,6 +10,7 @@ pub table Level | turns: Int {
 }
 
 pub fn choose(game: Game, level: Level) -> Move {
+  claim terminates
   claim (result is :pass) == game.is_stuck()
   claim if result is :park(placement) { game.allows(placement.kind, placement.space) }
   claim before lookahead.score(seen, _, turns, _) { identical(seen, game) and turns == level.turns }

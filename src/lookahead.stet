@@ -45,6 +45,8 @@ fn Position.after(self, kind: Kind, space: Space) -> Position {
 
 // The mover's best score, which is exact only if it's between `floor` and `ceiling`.
 fn Queue.search(edit self, position: Position, turns: Int, floor: Int, ceiling: Int) -> Int {
+  decreases (max(turns, 0), 1)
+
   spaces = @spaces_by_kind(position.outlook)
   if spaces.all(squares => open_lanes(squares) == 0) { return final_score(position) }
   if turns <= 0 {
@@ -83,6 +85,9 @@ fn Queue.best_space(
   floor: Int,
   ceiling: Int,
 ) -> Int {
+  proved require turns > 0
+  decreases (turns, 0)
+
   var best = floor
   for lane in 0..lane_count {
     var rows = spaces[lane]
@@ -105,6 +110,9 @@ fn Queue.score_of_passing(
   floor: Int,
   ceiling: Int,
 ) -> Int {
+  proved require turns > 0
+  decreases (turns, 0)
+
   hand = Int(position.mover)
   turned_away: Kind? = if @lines[hand].is_empty() { none } else { @lines[hand].remove(0) }
   next = Position { ..position, mover: position.mover.rival(), lead: -position.lead }

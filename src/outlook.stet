@@ -40,8 +40,13 @@ fn Outlook.reachable(self, kind: Kind) -> Squares {
   }
 
   loop {
+    // Rows are only ever added.
+    decreases reached.sum(rows => Rows.max_value() - rows)
+
     before = reached
     for lane in 0..lane_count {
+      invariant every at in 0..lane_count { reached[at] >= before[at] }
+
       var rows = reached[lane]
       if lane > 0 {
         rows |= change_lane(reached[lane - 1], standing[lane - 1], standing[lane])
@@ -79,6 +84,8 @@ fn change_lane(reached: Rows, standing_from: Rows, standing_to: Rows) -> Rows {
 
 // Spreads 1, 2, 4 and then 8 rows, which covers the deck's length.
 fn drive_straight(start: Rows, standing: Rows, can_reverse: Bool) -> Rows {
+  claim result >= start
+
   var rows = start, ahead = standing, behind = standing
   for distance in [1, 2, 4, 8] {
     rows |= (rows >> distance) & ahead

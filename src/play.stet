@@ -4,7 +4,7 @@ import ./commands
 import ./computer { Level }
 import ./deck { Obstacle }
 import ./ferry { Kind, Space }
-import ./game { Game, NotAtFront, Placement }
+import ./game { Game, Move, NotAtFront, Placement }
 import ./picture
 import ./words
 
@@ -22,11 +22,19 @@ pub fn run(take game: Game, level: Level) uses Console, Stdin, files.read {
   claim before words.sailing(final) { final.is_over() }
   claim if succeeds { (words.sailing called) != (your_turn returned :quit) }
 
+  // Passing can't go on forever.
+  claim computer_turn.calls.size <= turns_left(old game)
+  claim your_turn.calls.size <= turns_left(old game)
+
   var input = io.stdin()
   Console.print("{words.welcome()}\n")
   Console.print(picture.after_turn(game))
 
   while not game.has_sailed() {
+    invariant computer_turn.calls.size + your_turn.calls.size + turns_left(game)
+      <= turns_left(old game)
+
+    spec before = game
     if game.mover is :computer {
       computer_turn(edit game, level)
     } else if your_turn(edit game, edit input) is :quit {
@@ -34,10 +42,23 @@ pub fn run(take game: Game, level: Level) uses Console, Stdin, files.read {
       return
     }
 
+    proof turn_makes_progress(before, game)
+
     Console.print(picture.after_turn(game))
   }
 
   Console.print("\n{words.sailing(game)}")
+}
+
+// At most this many turns are left, since a turn shortens the mover's line, or else the next does.
+spec fn turns_left(game: Game) -> Int {
+  2 * (game.line(:you).size + game.line(:computer).size) + Int(game.line(game.mover).is_empty())
+}
+
+proof fn turn_makes_progress(before: Game, after: Game) {
+  require not before.is_over(), any move: Move { after.follows(before, move) }
+
+  claim turns_left(after) < turns_left(before)
 }
 
 fn computer_turn(edit game: Game, level: Level) {
@@ -45,6 +66,7 @@ fn computer_turn(edit game: Game, level: Level) {
 
   claim before computer.choose(seen, asked) { identical(seen, old game) and asked == level }
   claim any computer.choose returned move { game.follows(old game, move) }
+  claim any move: Move { game.follows(old game, move) }
 
   match computer.choose(game, level) {
     :park(placement) => park(edit game, placement.kind, placement.space) catch _ {
@@ -69,6 +91,10 @@ fn your_turn(edit game: Game, edit input: io.Reader) -> Reply {
     } else {
       result is :quit and identical(game, old game)
     }
+  }
+
+  claim if succeeds and result is :moved {
+    any move: Move { game.follows(old game, move) }
   }
 
   if game.placements().is_empty() {
@@ -135,6 +161,13 @@ fn try_parking(edit game: Game, kind: Kind, space: Space) -> Reply {
 }
 
 fn park(edit game: Game, kind: Kind, space: Space) {
+  claim succeeds == (old game).allows(kind, space)
+  claim if succeeds {
+    game.follows(old game, :park(Placement { kind, space }))
+  } else {
+    identical(game, old game)
+  }
+
   before = game
   game.park(kind, space)
 
@@ -145,6 +178,8 @@ fn park(edit game: Game, kind: Kind, space: Space) {
 
 fn pass(edit game: Game) {
   proved require game.mover is :you or game.is_stuck()
+
+  claim game.follows(old game, :pass)
 
   Console.print("\n{words.passing(game)}")
   game.pass()
