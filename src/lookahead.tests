@@ -75,6 +75,14 @@ test "with longer lines, the search agrees with plain minimax that stops as soon
   }
 }
 
+// A pass changes the score only when a few turns are left, and parking would spoil a space.
+test "the search expects that you may pass at will, and that the computer may not" {
+  game = with_waiting(6, each(0..24))
+  for placement in game.placements().first_items(3) {
+    expect_score(game, placement, 4, solved_after(game, placement, 4))
+  }
+}
+
 // The guess for this line of yours, on a deck with these vehicles.
 fn guess_with(list: Str, line: [Kind]) -> Int {
   queue = Queue { lines: [copy line, []] }
