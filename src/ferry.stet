@@ -73,3 +73,12 @@ test "only squares on the deck have names" {
   expect parse_space(each("", "A", "A0", "A15", "G1", "1A", "A-1", "é1", "A99999999999999999999"))
     is none
 }
+
+// The claims take these numbers as given, so they're set beside README.md's here.
+test "the vehicles and the lanes are as the rules give them" {
+  expect Kind.all.map(kind => (kind.length, kind.tonnes, kind.fare))
+    == [(2, 1, 20), (3, 2, 40), (4, 4, 70), (5, 5, 100)]
+  expect Kind.all.filter(kind => not kind.can_reverse) == [:trailer]
+  expect List.filled_by(lane_count, lane => leverage(lane)) == [-3, -2, -1, 1, 2, 3]
+  expect (lane_count, row_count, max_tilt) == (6, 14, 10)
+}

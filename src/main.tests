@@ -2,6 +2,8 @@
 import server/scenarios { CommandResult, run_command }
 import ./ferry { Deckhand, Kind, Space, lane_count, row_count }
 import ./game { Move }
+import ./picture
+import ./words
 
 fn with_machine(scene: fn()) { scenarios.run(main, autostart: false, scene) }
 
@@ -141,6 +143,56 @@ test "a game played by the hints tells every turn, and asks only when you can pa
 
     // These games have to include a forced pass by each side, and a win for you.
     for said in ["so you pass.", "so it passes.", "\nYou win!\n"] { expect outputs.contains(said) }
+  })
+}
+
+test "each turn is followed by what it strands, and by the deck as it then is" with scenarios {
+  turns = hints_against_easy(22)
+  var replay = game.deal(22, :you), input = ""
+  var expected =
+    "LAST CAR ABOARD (seed 22, easy)\n\n{words.welcome()}\n\n{picture.after_turn(replay)}\n"
+  for (mover, move) in turns {
+    before = replay
+    match move {
+      :park(placement) => {
+        if mover is :you {
+          input.add("{command(move)}\n")
+          expected.add("Your move?\n")
+        }
+
+        replay.park(placement.kind, placement.space)
+        expected.add("\n{words.parked(replay.deck.parked[before.deck.parked.size])}\n")
+        if words.stranded(before, replay) is some(news) { expected.add("{news}\n") }
+      }
+      :pass => {
+        replay.pass()
+        expected.add("\n{words.passing(before)}\n")
+      }
+    }
+
+    expected.add("{picture.after_turn(replay)}\n")
+  }
+
+  expected.add("\n{words.sailing(replay)}\n")
+  expect expected.contains("That leaves no space for")
+  with_machine(() => {
+    expect transcript("--seed 22 --level easy", input) == expected
+  })
+}
+
+test "a vehicle's name shows its spaces, even if you can't pick it" with scenarios {
+  with_machine(() => {
+    output = transcript("--seed 7", "bus C1\nbus\n")
+    expect output.contains("There's no bus in the front 3 of your line.")
+    expect output.contains("\n 1 |   .     *     *     *     *     .   |\n")
+    expect output.contains("\nA bus has 4 spaces.")
+  })
+}
+
+test "without --seed, games get different queues" with scenarios {
+  with_machine(() => {
+    openings = List.filled_by(3, _ => Text(transcript("", "").cut('\n').1 else ""))
+    expect Set.of(openings).size > 1
   })
 }
 

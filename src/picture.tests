@@ -31,6 +31,17 @@ test "a turn shows the vehicles, the last drive, both lines, the fares and the t
     """
 }
 
+test "the gauge leans the way that the deck does" {
+  expect gauge(-10) == "==========|          "
+  expect gauge(0) == "          |          "
+  expect gauge(3) == "          |===       "
+  expect after_turn(Game([], [], :you)).contains("Tilt 0\n")
+}
+
+test "the computer's line is shown in full when it's the longer" {
+  expect after_turn(Game([:car], [:van, :bus], :computer)).contains("> bus     4t\n")
+}
+
 test "each choice gets a star" {
   game = sample()
   spaces = game.deck.spaces(each(Kind.all))
@@ -39,11 +50,12 @@ test "each choice gets a star" {
 
 test "a vehicle with no space is flagged, and the widest picture fits in 80 columns" {
   loaded: List<Kind> = [:trailer, :van, :van]
-  var game = Game(loaded + [:car], loaded + [:trailer], :you)
+  var game = Game(loaded + [:car], loaded + [:trailer, :car, :car, :bus], :you)
   game.park(:trailer, at("C1"))
   game.park(:trailer, at("D5"))
   for space in ["D10", "C10", "B10", "E10"] { game.park(:van, at(space)) }
 
   expect after_turn(game).contains("> car     1t     > trailer 5t !\n")
+  expect after_turn(game).contains("  bus     4t !\n")
   expect after_turn(game).lines().all(line => line.size < 80)
 }

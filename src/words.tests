@@ -4,6 +4,44 @@ fn last_parked(game: Game) -> Text {
   parked(game.deck.parked.last() else panic("the deck is empty"))
 }
 
+test "the welcome and the help give each vehicle's numbers, and the commands" {
+  text = each(welcome(), help())
+  expect text.starts_with(goal) and text.ends_with(commands)
+  expect text.contains("""
+             squares  tonnes  fare
+    car            2       1   $20
+    van            3       2   $40
+    bus            4       4   $70
+    trailer        5       5  $100  can't reverse
+    """)
+}
+
+test "a vehicle's spaces are counted" {
+  expect choices(:bus, []) == "A bus has no space now."
+  expect choices(:bus, [at("C1")]) == "A bus has 1 space. Its nose can go on a *."
+}
+
+test "the computer's turns are told with its own vehicles" {
+  var game = Game([], [:bus, :van], :computer)
+  game.park(:bus, at("C1"))
+  expect last_parked(game) == "The computer parks a bus at C1 for $70: up lane C."
+  expect passing(game) == "You have nothing that can park, so you pass."
+
+  game.pass()
+  expect passing(game).ends_with(" A van is turned away.")
+}
+
+test "a stranded vehicle is named wherever it waits in the rival's line, and not in the mover's" {
+  loaded: List<Kind> = [:trailer, :van, :van]
+  var game = Game(loaded + [:bus], loaded + [:car, :car, :car, :trailer], :computer)
+  game.park(:trailer, at("C1"))
+  game.park(:trailer, at("D5"))
+  for space in ["D10", "C10", "B10"] { game.park(:van, at(space)) }
+  before = game
+  game.park(:van, at("E10"))
+  expect stranded(before, game) == "That leaves no space for the computer's trailer."
+}
+
 test "directions name each lane change, and where each reverse ends" {
   expect directions([at("C14"), at("C13")]) == "up lane C"
   expect directions(["B12", "A11", "A12", "A13"].map(name => at(name)))
