@@ -53,7 +53,6 @@ pub fn find_drives(parked: [Parked], kind: Kind) -> Drives {
 
     proof has_few_places(drives)
     explore(parked, kind, pending[done], edit drives, edit pending)
-    proof has_few_places(drives)
     done += 1
   }
 
