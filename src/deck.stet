@@ -14,6 +14,14 @@ pub type Deck { pub readonly parked: List<Parked> = [] }
   claim every at, vehicle in @parked {
     is_clear_drive(@parked[..at], vehicle.kind, vehicle.drive, vehicle.space)
   }
+  // The drive that's kept, and so shown, is the tidiest of those that were clear.
+  claim every at, vehicle in @parked {
+    every other: List<Space> {
+      if is_clear_drive(@parked[..at], vehicle.kind, other, vehicle.space) {
+        rules.is_as_tidy(vehicle.drive, other)
+      }
+    }
+  }
   // Each touched the bow or another vehicle when it was parked.
   claim every at, vehicle in @parked { rules.is_lashed(@parked[..at], vehicle.kind, vehicle.space) }
   // None hangs over the stern, and the deck isn't tipped too far.
