@@ -25,6 +25,7 @@ SPEC.md is a brief, so these were decided here. README.md gives the rules in ful
 ## Other rules that a player would notice
 - You start unless you give `--second`. Between equal searchers, the starter wins about 60% of games.
 - Without `--seed`, a seed is drawn and printed on the first line.
+- A seed deals the same queue from one version to the next.
 - Commands can be in either case, and `trl` means `trailer`.
 - If your front three hold two of a kind, the one nearer the front is parked.
 - A vehicle's name alone shows the spaces for any kind, even one that you can't pick now.

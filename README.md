@@ -59,23 +59,54 @@ line of the same ten vehicles, shuffled by the seed, and take turns parking one 
 These hold for every game, against the rules as src/rules.stet states them and the numbers in
 src/ferry.stet.
 
+**The deck**
 - No two vehicles share a square.
-- Each vehicle had a clear drive from the ramp to its space when it was parked.
+- When each vehicle was parked, it had a clear drive from the ramp to its space, and touched the bow
+  or another vehicle.
 - The deck is never tipped past its limit, during a drive or after it.
+- Each vehicle took a clear drive with the fewest lane changes, and then the fewest steps.
 - A placement is accepted exactly when the rules allow it, so no way through is ever missed. It
-  parks just that vehicle in that space, and a refused one changes nothing.
-- The computer chooses only legal placements, and never passes while it has one.
-- A deckhand's fares are the sum for their vehicles aboard. Parking takes the vehicle out of the
-  line and adds its fare, and a pass adds nothing.
-- The check for sailing says yes exactly when nothing in either line has a space.
+  parks just that vehicle in that space, and a refused one changes nothing. When the deck refuses
+  one, the obstacle that it reports is really there.
+
+**The lines and the fares**
+- A deal gives both lines the same vehicles, and an empty deck.
+- Parking takes the first vehicle of that kind out of the mover's line, and a pass takes the first
+  of all. The rest stay in their order, and the other line doesn't change.
+- A deckhand's fares are the sum for their vehicles aboard. Parking adds that vehicle's fare, and a
+  pass adds nothing.
+- The winner has more fares, or level fares and the last vehicle aboard, and the last line of the
+  result names that winner.
+
+**The turns**
+- The seed, the starter and the level that were read from the options are the ones that are played.
+- Once your line is read as a command, you move exactly when it's a pass or an allowed placement,
+  and it's that move that's made. A pass is made for you only when you have no placement.
+- The computer chooses only legal placements, makes the move that it chose, and never passes while
+  it has a placement.
+- A hint is worked out at the normal level, and that never chooses a pass.
+- Turns go on until you quit or nothing in either line has a space, and only the second gives a
+  result. A game can't have endless turns.
+- Listing the placements, parking, passing and the check for sailing always end, and never panic.
+  The computer's search always ends.
+
+The compiler also checks that dealing and playing use no clock and no random numbers but the seed's.
 
 ## What's only tested
 
-- Reading commands, and all that's printed: the picture, the reasons for a refusal and the totals.
-- Dealing the queue, keeping track of whose line is whose, naming the winner, and that a seed
-  repeats its game.
-- How well the computer plays. Its quick copy of the deck is compared with the proved one, and its
-  search with plain minimax in endgames.
+- That the numbers in src/ferry.stet and the ten vehicles of a line are the ones given above.
+- Reading the options, and reading a line as a command.
+- All that's printed, apart from the winner's line: the picture, the directions for a drive, the
+  wording of a refusal or a hint, and the totals.
+- That the game is started, goes unchanged from one turn to the next, and has each turn and its
+  result printed. Whole games are checked for that.
+- That seeds give different queues, and that a seed repeats its game.
+- How well the computer plays, and so what a level is worth. Its quick copy of the deck is compared
+  with the proved one, and its search with plain minimax, up to four turns deep. In set positions,
+  normal strands a trailer that easy lets aboard, and hard one that normal lets aboard, whatever you
+  reply.
 
-That the program never panics, and that its searches end, isn't proved. Indexes and arithmetic are
-checked as it runs.
+## What's checked as it runs
+
+The computer's search, reading and printing aren't proved free of panics. Their indexes and
+arithmetic are checked as they run. Nothing limits how long the search takes.
