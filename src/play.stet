@@ -12,7 +12,7 @@ type Reply = moved | ask_again | quit
 
 // It has no clock and no random numbers, so the same deal, level and input give the same game.
 // `files.read` is for input that's redirected from a file.
-pub fn run(take game: Game, level: Level) uses Console, Stdin, files.read {
+pub fn run(take game: Game, level: Level) uses Console, Stdout, Stdin, files.read {
   // The computer plays at the level that was asked for.
   claim before computer_turn(_, asked) { asked == level }
 
@@ -25,6 +25,9 @@ pub fn run(take game: Game, level: Level) uses Console, Stdin, files.read {
   // Passing can't go on forever.
   claim computer_turn.calls.size <= turns_left(old game)
   claim your_turn.calls.size <= turns_left(old game)
+
+  // Nothing that has been printed is held back while the computer thinks.
+  claim before computer.choose(_, _) { after Console.print(_) returned _ { Stdout.flush called } }
 
   var input = io.stdin()
   Console.print("{words.welcome()}\n")
