@@ -27,7 +27,9 @@ pub fn run(take game: Game, level: Level) uses Console, Stdout, Stdin, files.rea
   claim your_turn.calls.size <= turns_left(old game)
 
   // Nothing that has been printed is held back while the computer thinks.
-  claim before computer.choose(_, _) { after Console.print(_) returned _ { Stdout.flush called } }
+  claim before computer.choose(_, _) {
+    after Console.print(_) returned _ { Stdout.flush called }
+  }
 
   var input = io.stdin()
   Console.print("{words.welcome()}\n")
@@ -71,12 +73,18 @@ fn computer_turn(edit game: Game, level: Level) {
   claim any computer.choose returned move { game.follows(old game, move) }
   claim any move: Move { game.follows(old game, move) }
 
-  match computer.choose(game, level) {
+  match think(game, level) {
     :park(placement) => park(edit game, placement.kind, placement.space) catch _ {
       panic("the computer chooses only placements that the game allows")
     }
     :pass => pass(edit game)
   }
+}
+
+// A search can take seconds, and a pipe or a file gets nothing that's printed until a flush.
+fn think(game: Game, level: Level) -> Move {
+  _ = Stdout.flush()  // Lost output is reported when the program exits.
+  computer.choose(game, level)
 }
 
 // Asks until you've moved or quit. The end of the input counts as quitting.
@@ -201,7 +209,7 @@ fn show_hint(game: Game) {
   claim before computer.choose(seen, level) { identical(seen, game) and level is :normal }
   claim computer.choose never returned :pass
 
-  Console.print(match computer.choose(game, :normal) {
+  Console.print(match think(game, :normal) {
     :park(placement) => "Try: {placement.kind.name} {placement.space.name()}"
     :pass => "Try: pass"
   })
