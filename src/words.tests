@@ -42,6 +42,21 @@ test "a stranded vehicle is named wherever it waits in the rival's line, and not
   expect stranded(before, game) == "That leaves no space for the computer's trailer."
 }
 
+test "a forced pass doesn't deny a space to a vehicle that's further back" {
+  loaded: List<Kind> = [:trailer, :van, :van]
+  waiting: List<Kind> = [:bus, :bus, :trailer, :car]
+  var game = Game(loaded + waiting, loaded + waiting, :you)
+  game.park(:trailer, at("C1"))
+  game.park(:trailer, at("D5"))
+  for space in ["D10", "C10", "B10", "E10"] { game.park(:van, at(space)) }
+  expect not game.deck.spaces(:car).is_empty()
+
+  expect passing(game) == "Your front 3 have no space, so you pass. A bus is turned away."
+  game.pass()
+  expect passing(game)
+    == "The computer's front 3 have no space, so it passes. A bus is turned away."
+}
+
 test "directions name each lane change, and where each reverse ends" {
   expect directions([at("C14"), at("C13")]) == "up lane C"
   expect directions(["B12", "A11", "A12", "A13"].map(name => at(name)))
