@@ -1,3 +1,5 @@
+import random
+import ./game { deal }
 import ./samples { at }
 
 fn last_parked(game: Game) -> Text {
@@ -123,4 +125,38 @@ test "a game is told from the blocking van to the sailing" {
       Computer  $200  1 car, 2 vans, 1 trailer
     The computer wins.
     """
+}
+
+// Each position of a game that's played at random, from the deal to the last turn.
+fn random_game(seed: Size) -> List<Game> {
+  var rng = random.new(seed), game = deal(u64(seed), Deckhand.all[seed % 2])
+  var positions = List<Game>()
+  while not game.has_sailed() {
+    positions.push(game)
+    if rng.choice(game.placements()) is some(placement) {
+      game.park(placement.kind, placement.space)
+    } else {
+      game.pass()
+    }
+  }
+
+  positions
+}
+
+// The vehicles that a forced pass says have no space, as a player would read it.
+fn said_to_be_stuck(sentence: Str, line: [Kind]) -> [Kind] {
+  if sentence.contains("front 3") { line.first_items(3) } else { line }
+}
+
+test "a forced pass is never blamed on a vehicle that has a space" {
+  var passes_with_a_space_behind = 0
+  for seed in 0..60 {
+    for game in random_game(seed).filter(position => position.placements().is_empty()) {
+      line = game.line(game.mover)
+      for kind in said_to_be_stuck(passing(game), line) { expect game.deck.spaces(kind).is_empty() }
+      if line.any(kind => not game.deck.spaces(kind).is_empty()) { passes_with_a_space_behind += 1 }
+    }
+  }
+
+  expect passes_with_a_space_behind > 0
 }
