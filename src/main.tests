@@ -78,8 +78,8 @@ fn told(mover: Deckhand, move: Move) -> Text {
   match (mover, move) {
     (:you, :park(_)) => "You park a {command(move).replace(" ", " at ")}"
     (:computer, :park(_)) => "The computer parks a {command(move).replace(" ", " at ")}"
-    (:you, :pass) => "You have nothing that can park, so you pass"
-    (:computer, :pass) => "The computer has nothing that can park, so it passes"
+    (:you, :pass) => "Your front 3 have no space, so you pass"
+    (:computer, :pass) => "The computer's front 3 have no space, so it passes"
   }
 }
 

@@ -103,8 +103,8 @@ pub fn stranded(before: Game, after: Game) -> Text? {
 pub fn passing(game: Game) -> Text {
   who = match (game.mover, game.placements().is_empty()) {
     (:you, false) => "You pass"
-    (:you, true) => "You have nothing that can park, so you pass"
-    (:computer, _) => "The computer has nothing that can park, so it passes"
+    (:you, true) => "Your front {front_size} have no space, so you pass"
+    (:computer, _) => "The computer's front {front_size} have no space, so it passes"
   }
 
   first = game.line(game.mover).first() else return "{who}."

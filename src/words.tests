@@ -27,7 +27,7 @@ test "the computer's turns are told with its own vehicles" {
   var game = Game([], [:bus, :van], :computer)
   game.park(:bus, at("C1"))
   expect last_parked(game) == "The computer parks a bus at C1 for $70: up lane C."
-  expect passing(game) == "You have nothing that can park, so you pass."
+  expect passing(game) == "Your front 3 have no space, so you pass."
 
   game.pass()
   expect passing(game).ends_with(" A van is turned away.")
@@ -114,7 +114,7 @@ test "a game is told from the blocking van to the sailing" {
   game.park(:van, at("E10"))
   expect stranded(before, game) == "That leaves no space for your bus or trailer."
   expect stranded(game, game) is none
-  expect passing(game) == "You have nothing that can park, so you pass. A bus is turned away."
+  expect passing(game) == "Your front 3 have no space, so you pass. A bus is turned away."
   expect sailing(game).ends_with("The computer wins with the last vehicle aboard.")
 
   game.pass()
