@@ -78,6 +78,25 @@ test "each refusal says what's wrong" {
   expect refusal(:bus, at("C12"), obstacle) == "The bus can't park at C12: {reason}."
 }
 
+// What you're told if this placement is refused.
+fn told_of(game: Game, kind: Kind, space: Space) -> Text? {
+  var deck = copy game.deck
+  deck.park(kind, :you, space) catch obstacle { return refusal(kind, space, obstacle) }
+  none
+}
+
+test "steering alone isn't blamed when the way is open but would tip the deck" {
+  // The way to E1 is up lane F, where a car would take the tilt from +8 to +11.
+  var game = Game([:bus, :van], [:van], :you)
+  game.park(:bus, at("D1"))
+  game.park(:van, at("E4"))
+  expect told_of(game, :car, at("E1"))
+    == "The car can't park at E1: it can't steer there, or it would tip on the way."
+
+  game.park(:van, at("C1"))  // This is a counterweight, and it opens no lane.
+  expect told_of(game, :car, at("E1")) is none
+}
+
 // You park first, and the computer last.
 fn after_one_each(yours: Kind, computers: Kind) -> Game {
   var game = Game([yours], [computers], :you)
