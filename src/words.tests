@@ -1,6 +1,8 @@
 import random
 import ./game { deal }
+import ./routes
 import ./samples { at }
+import ./steering
 
 fn last_parked(game: Game) -> Text {
   parked(game.deck.parked.last() else panic("the deck is empty"))
@@ -178,4 +180,56 @@ test "a forced pass is never blamed on a vehicle that has a space" {
   }
 
   expect passes_with_a_space_behind > 0
+}
+
+// Each place that the vehicle could be steered to if it weighed nothing.
+fn places_but_for_tilt(parked: [Parked], kind: Kind) -> List<Space> {
+  var places = List
+    .filled_by(4, at => Space { lane: at + 1, row: row_count })
+    .filter(start => has_room(parked, kind, start.lane, start.row))
+  var done = 0
+  while done < places.size {
+    Space { lane, row } = places[done]
+    done += 1
+    for side in [lane - 1, lane, lane + 1] {
+      if has_room(parked, kind, lane, row - 1)
+          and has_room(parked, kind, side, row)
+          and has_room(parked, kind, side, row - 1) {
+        places.push_unique(Space { lane: side, row: row - 1 })
+      }
+    }
+
+    if kind.can_reverse and has_room(parked, kind, lane, row + 1) {
+      places.push_unique(Space { lane, row: row + 1 })
+    }
+  }
+
+  places
+}
+
+fn has_room(parked: [Parked], kind: Kind, lane: Int, row: Int) -> Bool {
+  if not (0 <= lane < 6 and 0 <= row <= row_count) { return false }
+  (row + kind.length <= row_count or 1 <= lane <= 4)
+    and not parked.any(other => steering.overlaps(other, kind, lane, row))
+}
+
+test "whenever only the tilt keeps a vehicle from a space, the refusal speaks of it" {
+  var stopped_on_the_way = 0
+  for seed in 0..12 {
+    for game in random_game(seed) {
+      parked = game.deck.parked
+      for kind in Kind.all {
+        drives = routes.find_drives(parked, kind)
+        for space in places_but_for_tilt(parked, kind) {
+          if drives.has(space) or not steering.is_on_deck(kind, space.row) { continue }
+
+          said = told_of(game, kind, space) else panic("it parked with no drive")
+          expect said.contains("tilt") or said.contains(" tip ")
+          if steering.can_stand(parked, kind, space.lane, space.row) { stopped_on_the_way += 1 }
+        }
+      }
+    }
+  }
+
+  expect stopped_on_the_way > 0
 }
