@@ -75,7 +75,7 @@ test "each refusal says what's wrong" {
     (Obstacle.taken(:van, at("C11")), "the van at C11 is in the way"),
     (Obstacle.tips(12), "the tilt would be +12, and the limit is 10"),
     (Obstacle.not_lashed, "it has to touch the bow or another vehicle"),
-    (Obstacle.no_drive, "it can't steer there from the ramp"),
+    (Obstacle.no_drive, "it can't steer there, or it would tip on the way"),
   )
   expect refusal(:bus, at("C12"), obstacle) == "The bus can't park at C12: {reason}."
 }
