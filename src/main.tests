@@ -242,6 +242,15 @@ test "quitting, or the end of the input, leaves without a result" with scenarios
   })
 }
 
+test "a line that's nearly a command neither moves nor quits" with scenarios {
+  line = each("q", "-", "quit now", "pass car", "trailer B1 and then some more")
+  with_machine(() => {
+    output = transcript("--seed 7", "{line}\ncar A1\n")
+    expect output.count("Type one of these") == 1
+    expect turns_told(output)[0] == "You park a car at A1"
+  })
+}
+
 test "a bad option is refused before the game starts" with scenarios {
   arguments = each("--seed -1", "--seed 18446744073709551616", "--level expert", "extra")
   with_machine(() => {

@@ -108,6 +108,20 @@ fn your_turn(edit game: Game, edit input: io.Reader) -> Reply {
     any move: Move { game.follows(old game, move) }
   }
 
+  // What's obeyed is the line that you typed. Another is read only if that one neither moved nor
+  // quit, and you leave only by the command or at the end of the input.
+  claim before obey(_, line) {
+    last io.Reader.read_line returned some(typed) and line == typed.utf8_lossy()
+  }
+
+  claim before io.Reader.read_line(_, _) {
+    after io.Reader.read_line(_, _) returned _ { last obey returned :ask_again }
+  }
+
+  claim if succeeds {
+    (result is :quit) == (obey returned :quit or io.Reader.read_line returned none)
+  }
+
   if game.placements().is_empty() {
     pass(edit game)
     return :moved
@@ -127,8 +141,11 @@ fn obey(edit game: Game, line: Str) -> Reply {
   // You move exactly when you ask for a pass or an allowed placement, and it's that move.
   claim if succeeds {
     match commands.parse(line) {
-      some(:park(kind, space)) => (result is :moved) == (old game).allows(kind, space)
-        and (result is not :moved or game.follows(old game, :park(Placement { kind, space })))
+      some(:park(kind, space)) => if (old game).allows(kind, space) {
+        result is :moved and game.follows(old game, :park(Placement { kind, space }))
+      } else {
+        result is :ask_again
+      }
       some(:pass) => result is :moved and game.follows(old game, :pass)
       some(:quit) => result is :quit
       else => result is :ask_again
