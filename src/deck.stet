@@ -42,7 +42,7 @@ pub type Obstacle =
   | no_drive
 
 // Whether this is a true reason to refuse the placement.
-spec fn Obstacle.is_true(self, parked: [Parked], kind: Kind, space: Space) -> Bool {
+pub spec fn Obstacle.is_true(self, parked: [Parked], kind: Kind, space: Space) -> Bool {
   match self {
     :overhangs => space.row + kind.length > row_count
     :taken(other_kind, nose) => {

@@ -1,6 +1,6 @@
 // The duel: the queue, whose turn it is, the fares and the sailing.
 import random
-import ./deck { Deck }
+import ./deck { Deck, Obstacle }
 import ./ferry { Deckhand, Kind, Parked, Space }
 import ./rules { is_legal }
 
@@ -45,10 +45,13 @@ pub fn Game.line(self, hand: Deckhand) -> [Kind] {
 
 pub fn Game.front(self, hand: Deckhand) -> [Kind] { @line(hand).first_items(front_size) }
 
+spec fn Game.is_at_front(self, kind: Kind) -> Bool {
+  any at, waiting in @line(@mover) { at < 3 and waiting == kind }
+}
+
 // Whether the deckhand whose turn it is may park this kind of vehicle here.
 pub spec fn Game.allows(self, kind: Kind, space: Space) -> Bool {
-  (any at, waiting in @line(@mover) { at < 3 and waiting == kind })
-    and is_legal(@deck.parked, kind, space)
+  @is_at_front(kind) and is_legal(@deck.parked, kind, space)
 }
 
 pub spec fn Game.is_stuck(self) -> Bool {
@@ -114,6 +117,10 @@ pub fn Game.park(edit self, kind: Kind, space: Space) {
       @deck.parked == old @deck.parked + [Parked { kind, owner: old @mover, space, drive }]
     }
   }
+
+  // The reason for a refusal is true.
+  claim if fails NotAtFront(refused) { refused.kind == kind and not @is_at_front(kind) }
+  claim if fails Obstacle(reason) { reason.is_true(@deck.parked, kind, space) }
 
   // The mover earns that vehicle's fare, and it leaves the line, so it can't earn another.
   claim if succeeds {

@@ -225,6 +225,21 @@ test "mistakes and questions don't use up a turn" with scenarios {
   })
 }
 
+test "a refusal is told with the deck's own reason" with scenarios {
+  with_machine(() => {
+    // The computer's trailers go to D1 and D6.
+    output = transcript("--seed 7", "trailer B1\ncar A5\ncar C14\ncar D2\ncar F9\ncar A1\n")
+    for said in [
+      "C14: it's 2 squares long, and the deck ends at row 14.",
+      "D2: the trailer at D1 is in the way.",
+      "F9: it has to touch the bow or another vehicle.",
+      "A1: it can't steer there, or it would tip on the way.",
+    ] {
+      expect output.contains("\nThe car can't park at {said}\n")
+    }
+  })
+}
+
 test "the seed that a game prints plays that game again" with scenarios {
   with_machine(() => {
     output = transcript("--second", "pass\npass\n")
