@@ -22,6 +22,10 @@ pub fn run(take game: Game, level: Level) uses Console, Stdout, Stdin, files.rea
   claim before words.sailing(final) { final.is_over() }
   claim if succeeds { (words.sailing called) != (your_turn returned :quit) }
 
+  // Each turn starts from the game that the one before left, and the result is for the last.
+  claim before take_turn(now, _, _) { is_as_left(now, old game) }
+  claim before words.sailing(final) { is_as_left(final, old game) }
+
   // Passing can't go on forever.
   claim computer_turn.calls.size <= turns_left(old game)
   claim your_turn.calls.size <= turns_left(old game)
@@ -39,10 +43,10 @@ pub fn run(take game: Game, level: Level) uses Console, Stdout, Stdin, files.rea
     invariant computer_turn.calls.size + your_turn.calls.size + turns_left(game)
       <= turns_left(old game)
 
+    invariant is_as_left(game, old game)
+
     spec before = game
-    if game.mover is :computer {
-      computer_turn(edit game, level)
-    } else if your_turn(edit game, edit input) is :quit {
+    if take_turn(edit game, level, edit input) is :quit {
       Console.print("You leave the dock before the ferry sails.")
       return
     }
@@ -55,6 +59,15 @@ pub fn run(take game: Game, level: Level) uses Console, Stdout, Stdin, files.rea
   Console.print("\n{words.sailing(game)}")
 }
 
+// Whether this is the game as the latest turn left it, or as it was dealt if there's been none.
+spec fn is_as_left(game: Game, dealt: Game) -> Bool {
+  if take_turn called {
+    last take_turn(left, _, _) returned _ and identical(game, left)
+  } else {
+    identical(game, dealt)
+  }
+}
+
 // At most this many turns are left, since a turn shortens the mover's line, or else the next does.
 spec fn turns_left(game: Game) -> Int {
   2 * (game.line(:you).size + game.line(:computer).size) + Int(game.line(game.mover).is_empty())
@@ -64,6 +77,20 @@ proof fn turn_makes_progress(before: Game, after: Game) {
   require not before.is_over(), any move: Move { after.follows(before, move) }
 
   claim turns_left(after) < turns_left(before)
+}
+
+fn take_turn(edit game: Game, level: Level, edit input: io.Reader) -> Reply {
+  // Nothing happens but the mover's own turn.
+  claim before your_turn(now, _) { identical(now, old game) }
+  claim before computer_turn(now, _) { identical(now, old game) }
+  claim if succeeds {
+    (any your_turn(left, _) returned reply { reply == result and identical(game, left) })
+      or (any computer_turn(left, _) returned _ { result is :moved and identical(game, left) })
+  }
+
+  if game.mover is :you { return your_turn(edit game, edit input) }
+  computer_turn(edit game, level)
+  :moved
 }
 
 fn computer_turn(edit game: Game, level: Level) {
