@@ -253,8 +253,6 @@ fn show_hint(game: Game) {
   claim before computer.choose(seen, level) { identical(seen, game) and level is :normal }
   claim computer.choose never returned :pass
 
-  Console.print(match think(game, :normal) {
-    :park(placement) => "Try: {placement.kind.name} {placement.space.name()}"
-    :pass => "Try: pass"
-  })
+  :park(placement) = think(game, :normal) else panic("you're asked only if you have a placement")
+  Console.print("Try: {placement.kind.name} {placement.space.name()}")
 }
