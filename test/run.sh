@@ -21,3 +21,12 @@ if grep "can't park at" game; then exit 1; fi
 "$PROGRAM" --seed 7 < input > out
 test "$(grep -c '^Type one of these' out)" = 2
 grep -q '^You park a car at A1' out
+
+# Input that can't be read isn't taken for quitting, and output that's lost isn't a success, even
+# if it was lost at the flush before a search.
+code=0; "$PROGRAM" --seed 7 < . > out 2> errors || code=$?
+test "$code" = 1
+grep -q 'standard input' errors
+code=0; "$PROGRAM" --seed 7 --second < /dev/null > /dev/full 2> errors || code=$?
+test "$code" = 101
+grep -q 'standard output' errors
