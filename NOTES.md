@@ -12,6 +12,15 @@ SPEC.md is a brief, so these were decided here. README.md gives the rules in ful
   vehicles in different orders. Vans are in it too, since the brief's first sentence has one.
 - **What does a pass do?** It turns away the first vehicle of the line, so the queue always moves.
 - **Who wins on level fares?** Whoever parked the last vehicle aboard.
+- **Should a hint ever advise a pass?** It doesn't: it's what the computer would play, and the
+  computer may not pass by choice. But in about one game in forty that follows the hints, a pass is
+  at some point the only move that's sure to win. With `--seed 12`, that's so after van C1,
+  trailer B1, car E8, van C12, bus D11 and car B11. The other way is to score a pass too, for hints.
+- **Should a line of input have a longest length?** It has none, so a line takes up to about eleven
+  times its size in memory, and one that never ends takes all that there is. The other way is to
+  count any line over, say, 1,000 bytes as a mistake.
+- **Should hard have a limit on its thinking?** It has none. The longest seen is under three seconds.
+  A limit by the clock would break rule 7, so it would have to count positions.
 
 ## Rules that must always hold
 1. No two vehicles ever share a square.
@@ -31,4 +40,6 @@ SPEC.md is a brief, so these were decided here. README.md gives the rules in ful
 - A vehicle's name alone shows the spaces for any kind, even one that you can't pick now.
 - The drive shown has the fewest lane changes, and then the fewest steps.
 - A hint is what the computer would play at the normal level. It's free, and never advises a pass.
-- `quit` or the end of the input leaves with no result, and exit code 0. A bad option exits with 2.
+- `quit` or the end of the input leaves with no result, and exit code 0. A bad option exits with 2,
+  input that can't be read with 1, and lost output with 101.
+- Every turn so far is shown before the computer thinks, even if the output is a pipe or a file.

@@ -66,8 +66,8 @@ src/ferry.stet.
 - The deck is never tipped past its limit, during a drive or after it.
 - Each vehicle took a clear drive with the fewest lane changes, and then the fewest steps.
 - A placement is accepted exactly when the rules allow it, so no way through is ever missed. It
-  parks just that vehicle in that space, and a refused one changes nothing. When the deck refuses
-  one, the obstacle that it reports is really there.
+  parks just that vehicle in that space, and a refused one changes nothing. The reason that's found
+  for a refusal is true.
 
 **The lines and the fares**
 - A deal gives both lines the same vehicles, and an empty deck.
@@ -80,13 +80,16 @@ src/ferry.stet.
 
 **The turns**
 - The seed, the starter and the level that were read from the options are the ones that are played.
-- Once your line is read as a command, you move exactly when it's a pass or an allowed placement,
-  and it's that move that's made. A pass is made for you only when you have no placement.
+- Each turn starts from the game that the last one left, and nothing changes it in between.
+- Each line that you type is obeyed as the command that it's read as. You move exactly when it's a
+  pass or an allowed placement, and it's that move that's made. After a refusal, a mistake or a
+  question, it's still your turn. A pass is made for you only when you have no placement.
 - The computer chooses only legal placements, makes the move that it chose, and never passes while
   it has a placement.
 - A hint is worked out at the normal level, and that never chooses a pass.
-- Turns go on until you quit or nothing in either line has a space, and only the second gives a
-  result. A game can't have endless turns.
+- Turns go on until you quit, the input ends or can't be read, or nothing in either line has a
+  space, and only the last gives a result. A game can't have endless turns.
+- The output is flushed before each search.
 - Listing the placements, parking, passing and the check for sailing always end, and never panic.
   The computer's search always ends.
 
@@ -97,9 +100,10 @@ The compiler also checks that dealing and playing use no clock and no random num
 - That the numbers in src/ferry.stet and the ten vehicles of a line are the ones given above.
 - Reading the options, and reading a line as a command.
 - All that's printed, apart from the winner's line: the picture, the directions for a drive, the
-  wording of a refusal or a hint, and the totals.
-- That the game is started, goes unchanged from one turn to the next, and has each turn and its
-  result printed. Whole games are checked for that.
+  wording of a refusal, a pass or a hint, and the totals. In random games, a forced pass is checked
+  to blame only vehicles with no space, and a refusal to speak of the tilt if that's the only cause.
+- That the game is started, and has each turn and its result printed. Whole games are checked for
+  that.
 - That seeds give different queues, and that a seed repeats its game.
 - How well the computer plays, and so what a level is worth. Its quick copy of the deck is compared
   with the proved one, and its search with plain minimax, up to four turns deep. In set positions,
