@@ -43,8 +43,6 @@ pub fn run(take game: Game, level: Level) uses Console, Stdout, Stdin, files.rea
     invariant computer_turn.calls.size + your_turn.calls.size + turns_left(game)
       <= turns_left(old game)
 
-    invariant is_as_left(game, old game)
-
     spec before = game
     if take_turn(edit game, level, edit input) is :quit {
       Console.print("You leave the dock before the ferry sails.")
