@@ -22,6 +22,9 @@ pub fn run(take game: Game, level: Level) uses Console, Stdout, Stdin, files.rea
   claim before words.sailing(final) { final.is_over() }
   claim if succeeds { (words.sailing called) != (your_turn returned :quit) }
 
+  // Only input that can't be read ends a game in an error.
+  claim fails == (io.Reader.read_line failed _)
+
   // Each turn starts from the game that the one before left, and the result is for the last.
   claim before take_turn(now, _, _) { is_as_left(now, old game) }
   claim before words.sailing(final) { is_as_left(final, old game) }
@@ -42,6 +45,7 @@ pub fn run(take game: Game, level: Level) uses Console, Stdout, Stdin, files.rea
   while not game.has_sailed() {
     invariant computer_turn.calls.size + your_turn.calls.size + turns_left(game)
       <= turns_left(old game)
+    invariant io.Reader.read_line never failed
 
     spec before = game
     if take_turn(edit game, level, edit input) is :quit {
@@ -146,6 +150,8 @@ fn your_turn(edit game: Game, edit input: io.Reader) -> Reply {
   claim if succeeds {
     (result is :quit) == (obey returned :quit or io.Reader.read_line returned none)
   }
+
+  claim fails == (io.Reader.read_line failed _)
 
   if game.placements().is_empty() {
     pass(edit game)
