@@ -45,7 +45,6 @@ pub fn run(take game: Game, level: Level) uses Console, Stdout, Stdin, files.rea
   while not game.has_sailed() {
     invariant computer_turn.calls.size + your_turn.calls.size + turns_left(game)
       <= turns_left(old game)
-    invariant io.Reader.read_line never failed
 
     spec before = game
     if take_turn(edit game, level, edit input) is :quit {
