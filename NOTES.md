@@ -1,26 +1,7 @@
 # Notes
 
 ## Open questions about the spec
-SPEC.md is a brief, so these were decided here. README.md gives the rules in full.
-
-- **May a vehicle park anywhere that it can reach?** No: it also has to touch the bow or another
-  vehicle. Without that, and with a narrow ramp, searching players plugged the ramp at once, and
-  trial games ended after about four vehicles. With it and a ramp of four lanes, about fourteen of
-  the twenty get aboard.
-- **Is the tipping limit for the space, or for the drive too?** For both. It is side to side only.
-- **Whose are "your long vehicles"?** The queue is two lines, one for each deckhand, with the same
-  vehicles in different orders. Vans are in it too, since the brief's first sentence has one.
-- **What does a pass do?** It turns away the first vehicle of the line, so the queue always moves.
-- **Who wins on level fares?** Whoever parked the last vehicle aboard.
-- **Should a hint ever advise a pass?** It doesn't: it's what the computer would play, and the
-  computer may not pass by choice. But in about one game in forty that follows the hints, a pass is
-  at some point the only move that's sure to win. With `--seed 12`, that's so after van C1,
-  trailer B1, car E8, van C12, bus D11 and car B11. The other way is to score a pass too, for hints.
-- **Should a line of input have a longest length?** It has none, so a line takes up to about eleven
-  times its size in memory, and one that never ends takes all that there is. The other way is to
-  count any line over, say, 1,000 bytes as a mistake.
-- **Should hard have a limit on its thinking?** It has none. The longest seen is under three seconds.
-  A limit by the clock would break rule 7, so it would have to count positions.
+None.
 
 ## Rules that must always hold
 1. No two vehicles ever share a square.
@@ -32,6 +13,12 @@ SPEC.md is a brief, so these were decided here. README.md gives the rules in ful
 7. The same seed, options and moves give the same game.
 
 ## Other rules that a player would notice
+- A parked vehicle has to touch the bow or another vehicle. Without that, searching players plug the
+  ramp at once.
+- The tilt limit holds during the drive as well as in the space. It is side to side only.
+- The queue is two lines, one for each deckhand, with the same vehicles in different orders.
+- A pass turns away the first vehicle of the line, so the queue always moves.
+- Level fares go to whoever parked the last vehicle aboard.
 - You start unless you give `--second`. Between equal searchers, the starter wins about 60% of games.
 - Without `--seed`, a seed is drawn and printed on the first line.
 - A seed deals the same queue from one version to the next.
@@ -43,3 +30,5 @@ SPEC.md is a brief, so these were decided here. README.md gives the rules in ful
 - `quit` or the end of the input leaves with no result, and exit code 0. A bad option exits with 2,
   input that can't be read with 1, and lost output with 101.
 - Every turn so far is shown before the computer thinks, even if the output is a pipe or a file.
+- A line of input has no longest length, though it takes up to about eleven times its size in memory.
+- Hard has no limit on its thinking.
