@@ -136,13 +136,51 @@ test "a game played by the hints tells every turn, and asks only when you can pa
 
       expect turns_told(output) == turns.map(((mover, move)) => told(mover, move))
       expect pictures(output) == turns.size + 1
-      expect output.lines().filter_map(line => line.strip_prefix("Try: ")).join(",")
-        == moves.join(",")
+      expect hints_given(output) == moves
       outputs.add(output)
     }
 
     // These games have to include a forced pass by each side, and a win for you.
     for said in ["so you pass.", "so it passes.", "\nYou win!\n"] { expect outputs.contains(said) }
+  })
+}
+
+fn hints_given(output: Str) -> List<Text> {
+  output.lines().filter_map(line => Text(try line.strip_prefix("Try: ")))
+}
+
+test "the hint is a pass when only a pass is sure to win" with scenarios {
+  with_machine(() => {
+    opening = "van C1\ntrailer B1\ncar E8\nvan C12\nbus D11\ncar B11\n"
+    won = transcript("--seed 12", "{opening}hint\npass\nhint\ncar B13\n")
+    expect hints_given(won) == ["pass", "car B13"]
+    expect won.ends_with("\nYou win with the last vehicle aboard!\n")
+
+    // Asking twice makes no move, so you can still park and lose.
+    lost = transcript(
+      "--seed 172 --level easy",
+      "van A1\nbus E1\nbus D1\nvan C10\ntrailer E8\ncar B12\nhint\nhint\ncar C13\n",
+    )
+    expect lost.contains(
+      "Your move?\nTry: pass\nYour move?\nTry: pass\nYour move?\n\nYou park a car"
+    )
+    expect lost.ends_with("\nThe computer wins with the last vehicle aboard.\n")
+
+    left = transcript(
+      "--seed 92",
+      "trailer B1\nvan E4\ncar D9\ntrailer C6\ncar E1\ncar F1\ncar A7\nhint\npass\nquit\n",
+    )
+    expect left.contains("Try: pass\nYour move?\n\nYou pass. A bus is turned away.\n")
+  })
+}
+
+test "the hint is a placement when a pass isn't the only sure win" with scenarios {
+  (arguments, moves, hint) = each(
+    ("--seed 9 --level easy --second", "trailer D1\ntrailer D6\nbus E10\nbus C8", "car B13"),
+    ("--seed 13 --second", "van E1\nbus C6\ntrailer B8\nvan D9", "car D12"),
+  )
+  with_machine(() => {
+    expect hints_given(transcript(arguments, "{moves}\nhint\nquit\n")) == [hint]
   })
 }
 
