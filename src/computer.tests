@@ -6,14 +6,14 @@ import ./samples { at, obstacles }
 fn play_out(seed: u64, first: Deckhand, yours: Level, computers: Level) -> Game {
   var game = deal(seed, first)
   while not game.has_sailed() {
-    game = after(game, choose(game, if game.mover is :you { yours } else { computers }))
+    game = game.after(choose(game, if game.mover is :you { yours } else { computers }))
   }
 
   game
 }
 
 fn strands_trailer(game: Game, placement: Placement) -> Bool {
-  after(game, :park(placement)).deck.spaces(:trailer).is_empty()
+  game.after(:park(placement)).deck.spaces(:trailer).is_empty()
 }
 
 test "it finds one of the few spaces that strand your trailer" {
@@ -40,27 +40,17 @@ fn midgame(list: Str, yours: [Kind], computers: [Kind]) -> Game {
   game
 }
 
-fn after(game: Game, move: Move) -> Game {
-  var next = copy game
-  match move {
-    :park(placement) => next.park(placement.kind, placement.space)
-    :pass => next.pass()
-  }
-
-  next
-}
-
 // Whether any way of playing gets your trailer aboard against this level. It tries them all.
 fn can_board_trailer(game: Game, level: Level) -> Bool {
   if game.has_sailed() or not game.line(:you).has(:trailer) { return false }
   if game.mover is :computer {
-    return can_board_trailer(after(game, choose(game, level)), level)
+    return can_board_trailer(game.after(choose(game, level)), level)
   }
 
   placements = game.placements()
   placements.any(placement => placement.kind is :trailer)
-    or placements.any(placement => can_board_trailer(after(game, :park(placement)), level))
-    or can_board_trailer(after(game, :pass), level)
+    or placements.any(placement => can_board_trailer(game.after(:park(placement)), level))
+    or can_board_trailer(game.after(:pass), level)
 }
 
 test "normal and hard strand a trailer in two moves, whatever you do, and easy doesn't" {
@@ -104,7 +94,7 @@ test "it takes the best score, and of equals the longer vehicle, and then the ne
   while choose(game, level) is :park(chosen) {
     ranks = game.placements().map(placement => rank(game, placement, level.turns))
     expect ranks.max() == rank(game, chosen, level.turns)
-    game = after(game, :park(chosen))
+    game = game.after(:park(chosen))
   }
 }
 

@@ -58,6 +58,14 @@ pub spec fn Game.is_stuck(self) -> Bool {
   every kind: Kind, space: Space { not @allows(kind, space) }
 }
 
+// You may pass whenever you like, but the computer only when it has to.
+pub spec fn Game.permits(self, move: Move) -> Bool {
+  match move {
+    :park(placement) => @allows(placement.kind, placement.space)
+    :pass => @mover is :you or @is_stuck()
+  }
+}
+
 // Whether this is the game after `before`'s mover has made this move, and nothing else has
 // happened.
 pub spec fn Game.follows(self, before: Game, move: Move) -> Bool {
@@ -104,6 +112,35 @@ fn add_placements(edit found: List<Placement>, kind: Kind, spaces: [Space]) {
   }
 
   for space in spaces { found.push(Placement { kind, space }) }
+}
+
+pub fn Game.moves(self) -> List<Move> {
+  claim never panics
+  claim terminates
+  claim every move: Move { result.has(move) == @permits(move) }
+
+  var found = @placements().map(placement => Move.park(placement))
+  if @mover is :you or found.is_empty() { found.push(:pass) }
+  found
+}
+
+// The game as it would be after this move.
+pub fn Game.after(self, move: Move) -> Game {
+  proved require @permits(move)
+
+  claim never panics
+  claim terminates
+  claim result.follows(self, move)
+
+  var next = copy self
+  match move {
+    :park(placement) => next.park(placement.kind, placement.space) catch _ {
+      panic("the move is permitted")
+    }
+    :pass => next.pass()
+  }
+
+  next
 }
 
 // Parks the first such vehicle in the mover's line, and ends the turn.

@@ -57,6 +57,12 @@ test "a pass turns away only the mover's first vehicle, if there is one" {
   expect game.line(:you) == [:car, :bus, :car] and game.mover == :you
 }
 
+test "you may always pass, and the computer only when it can't park" {
+  expect Game([:trailer], [], :you).moves().has(:pass)
+  expect not Game([], [:trailer], :computer).moves().has(:pass)
+  expect Game([:trailer], [], :computer).moves() == [:pass]
+}
+
 test "more fares win, whoever parked last" {
   first = each(Deckhand.all)
   var game = Game([:van, :car], [:van, :car], first)
