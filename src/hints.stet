@@ -1,5 +1,24 @@
 // The move that a hint advises.
-import ./game { Game, Move }
+import ./computer
+import ./game { Game, Move, Placement }
+
+pub fn choose(game: Game) -> Move {
+  proved require game.mover is :you and not game.is_stuck()
+
+  claim terminates
+  claim game.permits(result)
+
+  // It's a pass exactly when that's your only sure win, and otherwise the normal level's placement.
+  claim (result is :pass)
+    == (is_sure_win(game, :pass) and every placement: Placement {
+      if game.permits(:park(placement)) { not is_sure_win(game, :park(placement)) }
+    })
+
+  claim before computer.choose(seen, level) { identical(seen, game) and level is :normal }
+  claim result is :pass or computer.choose returned result
+
+  computer.choose(game, :normal)
+}
 
 // Whether, after this move of yours, you can have the ferry sail with you as the winner by the end
 // of your next turn, whatever the computer does.

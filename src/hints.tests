@@ -1,6 +1,5 @@
 import ./ferry { Kind }
-import ./game { Placement }
-import ./samples { at }
+import ./samples { at, random_game }
 
 // Whether parking your first vehicle at C1, on an empty deck, is a sure win.
 fn opening_wins(yours: [Kind], computers: [Kind]) -> Bool {
@@ -37,4 +36,27 @@ test "a win isn't sure if one reply spoils it" {
   next = game.after(move)
   expect next.moves().any(reply => can_win_at_once(next.after(reply)))
   expect not is_sure_win(game, move)
+}
+
+test "if you have a sure win, the hint is a sure win" {
+  set_time_limit(120s)
+
+  var by_passing = 0, by_parking = 0, by_either = 0
+  for seed in 0..200 {
+    for game in random_game(seed).last_items(4) {
+      if game.mover is :computer or game.placements().is_empty() { continue }
+
+      wins = game.moves().filter(move => is_sure_win(game, move))
+      if wins.is_empty() { continue }
+
+      expect wins.has(choose(game))
+      match (wins.has(:pass), wins.size) {
+        (true, 1) => by_passing += 1
+        (true, _) => by_either += 1
+        (false, _) => by_parking += 1
+      }
+    }
+  }
+
+  expect by_passing > 0 and by_parking > 0 and by_either > 0
 }

@@ -5,6 +5,7 @@ import ./computer { Level }
 import ./deck { Obstacle }
 import ./ferry { Kind, Space }
 import ./game { Game, Move, NotAtFront, Placement }
+import ./hints
 import ./picture
 import ./words
 
@@ -35,6 +36,10 @@ pub fn run(take game: Game, level: Level) uses Console, Stdout, Stdin, files.rea
 
   // Nothing that has been printed is held back while the computer thinks.
   claim before computer.choose(_, _) {
+    after Console.print(_) returned _ { Stdout.flush called }
+  }
+
+  claim before hints.choose(_) {
     after Console.print(_) returned _ { Stdout.flush called }
   }
 
@@ -101,7 +106,8 @@ fn computer_turn(edit game: Game, level: Level) {
   claim any computer.choose returned move { game.follows(old game, move) }
   claim any move: Move { game.follows(old game, move) }
 
-  match think(game, level) {
+  flush_before_search()
+  match computer.choose(game, level) {
     :park(placement) => park(edit game, placement.kind, placement.space) catch _ {
       panic("the computer chooses only placements that the game allows")
     }
@@ -110,9 +116,8 @@ fn computer_turn(edit game: Game, level: Level) {
 }
 
 // A search can take seconds, and a pipe or a file gets nothing that's printed until a flush.
-fn think(game: Game, level: Level) -> Move {
+fn flush_before_search() {
   _ = Stdout.flush()  // Lost output is reported when the program exits.
-  computer.choose(game, level)
 }
 
 // Asks until you've moved or quit. The end of the input counts as quitting.
@@ -251,11 +256,13 @@ fn show_spaces(game: Game, kind: Kind) {
 }
 
 fn show_hint(game: Game) {
-  proved require not game.is_stuck()
+  proved require game.mover is :you and not game.is_stuck()
 
-  claim before computer.choose(seen, level) { identical(seen, game) and level is :normal }
-  claim computer.choose never returned :pass
+  // What's printed is the hint for this game.
+  claim before hints.choose(seen) { identical(seen, game) }
+  claim before words.hint(move) { hints.choose returned move }
+  claim any words.hint returned line { Console.print(line) called }
 
-  :park(placement) = think(game, :normal) else panic("you're asked only if you have a placement")
-  Console.print("Try: {placement.kind.name} {placement.space.name()}")
+  flush_before_search()
+  Console.print(words.hint(hints.choose(game)))
 }

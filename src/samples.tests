@@ -1,5 +1,7 @@
-// Short ways for tests to write squares and decks.
-import ./ferry { Kind, Parked, Space, parse_space }
+// Short ways for tests to write squares, decks and games.
+import random
+import ./ferry { Deckhand, Kind, Parked, Space, parse_space }
+import ./game { Game, deal }
 
 pub fn at(name: Str) -> Space { parse_space(name) else panic("{name} isn't a square") }
 
@@ -10,4 +12,20 @@ pub fn obstacles(list: Str) -> List<Parked> {
     kind = Kind.from_name(word) else panic("{word} isn't a vehicle")
     Parked { kind, owner: :you, space: at(square), drive: [] }
   })
+}
+
+// Each position of a game that's played at random, from the deal to the last turn.
+pub fn random_game(seed: Size) -> List<Game> {
+  var rng = random.new(seed), game = deal(u64(seed), Deckhand.all[seed % 2])
+  var positions = List<Game>()
+  while not game.has_sailed() {
+    positions.push(game)
+    if rng.choice(game.placements()) is some(placement) {
+      game.park(placement.kind, placement.space)
+    } else {
+      game.pass()
+    }
+  }
+
+  positions
 }

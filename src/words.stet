@@ -2,7 +2,7 @@
 import unicode
 import ./deck { Obstacle }
 import ./ferry { Deckhand, Kind, Parked, Space, lane_name, max_tilt, row_count }
-import ./game { Game, front_size }
+import ./game { Game, Move, front_size }
 import ./picture { signed }
 
 pub const commands = """
@@ -65,6 +65,13 @@ pub fn refusal(kind: Kind, space: Space, obstacle: Obstacle) -> Text {
 pub fn choices(kind: Kind, spaces: [Space]) -> Text {
   if spaces.is_empty() { return "A {kind.name} has no space now." }
   "A {kind.name} has {spaces.size.with_noun("space", "spaces")}. Its nose can go on a *."
+}
+
+pub fn hint(move: Move) -> Text {
+  match move {
+    :park(placement) => "Try: {placement.kind.name} {placement.space.name()}"
+    :pass => "Try: pass"
+  }
 }
 
 pub fn parked(vehicle: Parked) -> Text {

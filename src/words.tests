@@ -1,7 +1,5 @@
-import random
-import ./game { deal }
 import ./routes
-import ./samples { at }
+import ./samples { at, random_game }
 import ./steering
 
 fn last_parked(game: Game) -> Text {
@@ -146,22 +144,6 @@ test "a game is told from the blocking van to the sailing" {
       Computer  $200  1 car, 2 vans, 1 trailer
     The computer wins.
     """
-}
-
-// Each position of a game that's played at random, from the deal to the last turn.
-fn random_game(seed: Size) -> List<Game> {
-  var rng = random.new(seed), game = deal(u64(seed), Deckhand.all[seed % 2])
-  var positions = List<Game>()
-  while not game.has_sailed() {
-    positions.push(game)
-    if rng.choice(game.placements()) is some(placement) {
-      game.park(placement.kind, placement.space)
-    } else {
-      game.pass()
-    }
-  }
-
-  positions
 }
 
 // The vehicles that a forced pass says have no space, as a player would read it.
