@@ -11,6 +11,7 @@ None.
 5. The computer never passes while it has a legal placement.
 6. Fares count only the vehicles aboard, and each of those once.
 7. The same seed, options and moves give the same game.
+8. If I have a sure win, the hint is a sure win. README.md says what a sure win is.
 
 ## Other rules that a player would notice
 - A parked vehicle has to touch the bow or another vehicle. Without that, searching players plug the
@@ -26,7 +27,8 @@ None.
 - If your front three hold two of a kind, the one nearer the front is parked.
 - A vehicle's name alone shows the spaces for any kind, even one that you can't pick now.
 - The drive shown has the fewest lane changes, and then the fewest steps.
-- A hint is what the computer would play at the normal level. It's free, and never advises a pass.
+- A hint is `Try: pass` if a pass is a sure win and no placement is. Otherwise it's the placement
+  that the computer would play at the normal level. It's the same at every level, and it's free.
 - `quit` or the end of the input leaves with no result, and exit code 0. A bad option exits with 2,
   input that can't be read with 1, and lost output with 101.
 - Every turn so far is shown before the computer thinks, even if the output is a pipe or a file.

@@ -54,6 +54,10 @@ line of the same ten vehicles, shuffled by the seed, and take turns parking one 
 - **Sailing.** The ferry sails when nothing in either line has a space. More fares aboard wins, and
   level fares go to whoever parked the last vehicle.
 
+A move is a *sure win* if, whatever the computer does, you can have the ferry sail with you as the
+winner within three turns: this one, the computer's and your next. A pass counts as a turn, forced
+or not. If you have a sure win, the hint is one, even if that means a pass.
+
 ## What's proved
 
 These hold for every game, against the rules as src/rules.stet states them and the numbers in
@@ -86,12 +90,13 @@ src/ferry.stet.
   question, it's still your turn. A pass is made for you only when you have no placement.
 - The computer chooses only legal placements, makes the move that it chose, and never passes while
   it has a placement.
-- A hint is worked out at the normal level, and that never chooses a pass.
+- A hint is a move that you may make. It's a pass exactly when a pass is a sure win and no placement
+  is, and otherwise it's the normal level's choice.
 - Turns go on until you quit, the input ends or can't be read, or nothing in either line has a
   space, and only the last gives a result. A game can't have endless turns.
 - The output is flushed before each search.
 - Listing the placements, parking, passing and the check for sailing always end, and never panic.
-  The computer's search always ends.
+  The computer's search and a hint's always end.
 
 The compiler also checks that dealing and playing use no clock and no random numbers but the seed's.
 
@@ -102,6 +107,8 @@ The compiler also checks that dealing and playing use no clock and no random num
 - All that's printed, apart from the winner's line: the picture, the directions for a drive, the
   wording of a refusal, a pass or a hint, and the totals. In random games, a forced pass is checked
   to blame only vehicles with no space, and a refusal to speak of the tilt if that's the only cause.
+- That when a placement is a sure win, the normal level's choice, and so the hint, is one too. Near
+  the end of random games, the hint is compared with a trial of every move.
 - That the game is started, and has each turn and its result printed. Whole games are checked for
   that.
 - That seeds give different queues, and that a seed repeats its game.

@@ -17,7 +17,16 @@ pub fn choose(game: Game) -> Move {
   claim before computer.choose(seen, level) { identical(seen, game) and level is :normal }
   claim result is :pass or computer.choose returned result
 
-  computer.choose(game, :normal)
+  // The normal level looks three turns ahead, so it finds a placement that's a sure win by itself.
+  if is_pass_the_only_sure_win(game) { :pass } else { computer.choose(game, :normal) }
+}
+
+// The pass goes first, since it seldom wins and trying every placement is slow.
+fn is_pass_the_only_sure_win(game: Game) -> Bool {
+  proved require game.mover is :you
+
+  is_sure_win(game, :pass)
+    and not game.placements().any(placement => is_sure_win(game, :park(placement)))
 }
 
 // Whether, after this move of yours, you can have the ferry sail with you as the winner by the end

@@ -149,7 +149,7 @@ fn hints_given(output: Str) -> List<Text> {
   output.lines().filter_map(line => Text(try line.strip_prefix("Try: ")))
 }
 
-test "the hint is a pass when only a pass is sure to win" with scenarios {
+test "the hint is a pass when only a pass is sure to win, at every level" with scenarios {
   with_machine(() => {
     opening = "van C1\ntrailer B1\ncar E8\nvan C12\nbus D11\ncar B11\n"
     won = transcript("--seed 12", "{opening}hint\npass\nhint\ncar B13\n")
@@ -171,6 +171,10 @@ test "the hint is a pass when only a pass is sure to win" with scenarios {
       "trailer B1\nvan E4\ncar D9\ntrailer C6\ncar E1\ncar F1\ncar A7\nhint\npass\nquit\n",
     )
     expect left.contains("Try: pass\nYour move?\n\nYou pass. A bus is turned away.\n")
+
+    hard =
+      transcript("--seed 77 --level hard", "van B1\ncar C8\nbus F1\ntrailer C10\ncar B12\nhint\n")
+    expect hints_given(hard) == ["pass"]
   })
 }
 
