@@ -282,6 +282,39 @@ test "a refusal is told with the deck's own reason" with scenarios {
   })
 }
 
+fn refusals_told(output: Str) -> List<Text> {
+  output.lines().filter(line => line.contains(" can't park at ")).map(line => Text(line))
+}
+
+test "a refusal tells a space that the tilt forbids from one that's sealed off" with scenarios {
+  with_machine(() => {
+    tipping = transcript("--seed 150", "trailer C1\nbus D5\ncar D1\ncar D3\ncar D5\nquit\n")
+    expect refusals_told(tipping) == [
+      "The car can't park at D1: it would tip the deck on the way.",
+      "The car can't park at D3: it would tip the deck on the way.",
+      "The car can't park at D5: the bus at D5 is in the way.",
+    ]
+
+    sealed = transcript("--seed 13 --second", "van E1\ncar D1\nbus D1\ncar C10\nquit\n")
+    expect refusals_told(sealed) == [
+      "The car can't park at D1: it can't steer there from the ramp.",
+      "The bus can't park at D1: it can't steer there from the ramp.",
+      "The car can't park at C10: it has to touch the bow or another vehicle.",
+    ]
+
+    mixed = transcript(
+      "--seed 147 --level easy --second",
+      "trailer D1\ntrailer E6\nvan E1\nvan A1\nvan F1\nvan E13\nquit\n",
+    )
+    expect refusals_told(mixed) == [
+      "The van can't park at E1: it would tip the deck on the way.",
+      "The van can't park at A1: the van at A1 is in the way.",
+      "The van can't park at F1: the tilt would be +12, and the limit is 10.",
+      "The van can't park at E13: it's 3 squares long, and the deck ends at row 14.",
+    ]
+  })
+}
+
 test "the seed that a game prints plays that game again" with scenarios {
   with_machine(() => {
     output = transcript("--second", "pass\npass\n")
