@@ -195,23 +195,38 @@ fn has_room(parked: [Parked], kind: Kind, lane: Int, row: Int) -> Bool {
     and not parked.any(other => steering.overlaps(other, kind, lane, row))
 }
 
-test "whenever only the tilt keeps a vehicle from a space, the refusal speaks of it" {
-  var stopped_on_the_way = 0
+// What's said of a space that has no drive, by a model that tries each reason in its turn.
+fn reason_for_no_drive(parked: [Parked], kind: Kind, space: Space, open: [Space]) -> Str {
+  if not has_room(parked, kind, space.lane, space.row) { return " is in the way." }
+  if not steering.can_stand(parked, kind, space.lane, space.row) { return ", and the limit is 10." }
+  if open.has(space) { return ": it would tip the deck on the way." }
+  ": it can't steer there from the ramp."
+}
+
+test "a space with no drive is blamed on the tilt or the steering, whichever keeps you from it" {
+  set_time_limit(120s)
+
+  var reasons = Set<Text>()
   for seed in 0..12 {
     for game in random_game(seed) {
       parked = game.deck.parked
       for kind in Kind.all {
         drives = routes.find_drives(parked, kind)
-        for space in places_but_for_tilt(parked, kind) {
-          if drives.has(space) or not steering.is_on_deck(kind, space.row) { continue }
+        open = places_but_for_tilt(parked, kind)
+        for lane in 0..6 {
+          for row in 0..=row_count - kind.length {
+            space = Space { lane, row }
+            if drives.has(space) { continue }
 
-          said = told_of(game, kind, space) else panic("it parked with no drive")
-          expect said.contains("tilt") or said.contains(" tip ")
-          if steering.can_stand(parked, kind, space.lane, space.row) { stopped_on_the_way += 1 }
+            said = told_of(game, kind, space) else panic("it parked with no drive")
+            reason = reason_for_no_drive(parked, kind, space, open)
+            expect said.ends_with(reason)
+            reasons.add(reason)
+          }
         }
       }
     }
   }
 
-  expect stopped_on_the_way > 0
+  expect reasons.size == 4
 }
