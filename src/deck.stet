@@ -12,12 +12,12 @@ pub type Deck { pub readonly parked: List<Parked> = [] }
   }
   // Each had a clear drive to its space when it was parked.
   claim every at, vehicle in @parked {
-    is_clear_drive(@parked[..at], vehicle.kind, vehicle.drive, vehicle.space)
+    is_clear_drive(@parked[..at], vehicle.kind, vehicle.drive, vehicle.space, :enforced)
   }
   // The drive that's kept, and so shown, is the tidiest of those that were clear.
   claim every at, vehicle in @parked {
     every other: List<Space> {
-      if is_clear_drive(@parked[..at], vehicle.kind, other, vehicle.space) {
+      if is_clear_drive(@parked[..at], vehicle.kind, other, vehicle.space, :enforced) {
         rules.is_as_tidy(vehicle.drive, other)
       }
     }
@@ -54,7 +54,9 @@ pub spec fn Obstacle.is_true(self, parked: [Parked], kind: Kind, space: Space) -
     :tips(tilt) => tilt == rules.tilt_of(parked) + kind.tonnes * leverage(space.lane)
       and not (-max_tilt <= tilt <= max_tilt)
     :not_lashed => not rules.is_lashed(parked, kind, space)
-    :no_drive => every drive: List<Space> { not is_clear_drive(parked, kind, drive, space) }
+    :no_drive => every drive: List<Space> {
+      not is_clear_drive(parked, kind, drive, space, :enforced)
+    }
   }
 }
 

@@ -10,6 +10,9 @@ pub const ramp_row = row_count
 // How far the deck may tip to either side, in tonnes times lanes from the center line.
 pub const max_tilt = 10
 
+// Every real drive keeps to the limit. It's ignored only to find out whether it's what stops one.
+pub type TiltLimit = enforced | ignored
+
 pub type Lane = Int where 0 <= it < lane_count
 pub type Row = Int where 0 <= it <= ramp_row
 pub type Length = Int where 2 <= it <= 5

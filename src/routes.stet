@@ -1,29 +1,29 @@
 // Finds every place that a vehicle can be driven to, and a tidy way to each.
-import ./ferry { Kind, Parked, Space, lane_count, ramp_row }
+import ./ferry { Kind, Parked, Space, TiltLimit, lane_count, ramp_row }
 import ./rules { is_as_tidy, is_clear_drive, may_stand, may_step }
 import ./steering
 
 // The drive to each place that the nose can get to.
 pub type Drives = Map<Space, List<Space>>
 
-pub fn find_drives(parked: [Parked], kind: Kind) -> Drives {
+pub fn find_drives(parked: [Parked], kind: Kind, limit: TiltLimit = :enforced) -> Drives {
   // Every drive that's found is clear. No place that a clear drive leads to is missed, and no clear
   // drive to it is tidier than the one that's found.
-  claim are_clear(parked, kind, result)
+  claim are_clear(parked, kind, result, limit)
   claim every drive: List<Space>, end: Space {
-    if is_clear_drive(parked, kind, drive, end) { does_as_well(result, end, drive) }
+    if is_clear_drive(parked, kind, drive, end, limit) { does_as_well(result, end, drive) }
   }
 
   var drives = Drives(), pending = List<Space>()
   for lane in 0..lane_count {
-    invariant are_clear(parked, kind, drives)
+    invariant are_clear(parked, kind, drives, limit)
     invariant every start: Space {
-      if start.lane < lane and is_start(parked, kind, start) {
+      if start.lane < lane and is_start(parked, kind, start, limit) {
         does_as_well(drives, start, [start])
       }
     }
 
-    if steering.can_stand(parked, kind, lane, ramp_row) {
+    if steering.can_stand(parked, kind, lane, ramp_row, limit) {
       start = Space { lane, row: ramp_row }
       drives[start] = [start]
       pending.push(start)
@@ -41,25 +41,25 @@ pub fn find_drives(parked: [Parked], kind: Kind) -> Drives {
 
     // Each drive is a clear one with one more step. Every place found is queued, so when the queue
     // runs out, no step leads anywhere new.
-    invariant are_clear(parked, kind, drives)
+    invariant are_clear(parked, kind, drives, limit)
     invariant every place: Space { drives.has(place) == pending.has(place) }
     invariant every start: Space {
-      if is_start(parked, kind, start) { does_as_well(drives, start, [start]) }
+      if is_start(parked, kind, start, limit) { does_as_well(drives, start, [start]) }
     }
 
     invariant every place: Space {
-      pending[done..].has(place) or is_explored(parked, kind, drives, place)
+      pending[done..].has(place) or is_explored(parked, kind, drives, place, limit)
     }
 
     proof has_few_places(drives)
-    explore(parked, kind, pending[done], edit drives, edit pending)
+    explore(parked, kind, pending[done], edit drives, edit pending, limit)
     done += 1
   }
 
   prove every drive: List<Space>, end: Space {
-    if is_clear_drive(parked, kind, drive, end) { does_as_well(drives, end, drive) }
+    if is_clear_drive(parked, kind, drive, end, limit) { does_as_well(drives, end, drive) }
   } by {
-    misses_nothing(parked, kind, drives, drive, end)
+    misses_nothing(parked, kind, drives, drive, end, limit)
   }
 
   drives
@@ -72,11 +72,12 @@ fn explore(
   from: Space,
   edit drives: Drives,
   edit pending: List<Space>,
+  limit: TiltLimit,
 ) {
-  proved require are_clear(parked, kind, drives) and drives.has(from)
+  proved require are_clear(parked, kind, drives, limit) and drives.has(from)
   proved require every place: Space { drives.has(place) == pending.has(place) }
 
-  claim are_clear(parked, kind, drives) and is_explored(parked, kind, drives, from)
+  claim are_clear(parked, kind, drives, limit) and is_explored(parked, kind, drives, from, limit)
   claim every place: Space { drives.has(place) == pending.has(place) }
 
   // A drive only ever gets tidier, and its place is then queued.
@@ -91,7 +92,7 @@ fn explore(
   claim every at in 0..old pending.size { pending[at] == (old pending)[at] }
 
   so_far = drives.get(from) else panic("a place is queued only once it has a drive")
-  nearby = next_places(parked, kind, from)
+  nearby = next_places(parked, kind, from, limit)
   for at, to in nearby {
     invariant drives.get(from) == so_far
     invariant has_improved(drives, old drives)
@@ -105,8 +106,8 @@ fn explore(
   }
 }
 
-fn next_places(parked: [Parked], kind: Kind, from: Space) -> List<Space> {
-  claim every to: Space { result.has(to) == may_step(parked, kind, from, to) }
+fn next_places(parked: [Parked], kind: Kind, from: Space, limit: TiltLimit) -> List<Space> {
+  claim every to: Space { result.has(to) == may_step(parked, kind, from, to, limit) }
 
   var nearby = List<Space>()
   if from.row > 0 {
@@ -121,7 +122,7 @@ fn next_places(parked: [Parked], kind: Kind, from: Space) -> List<Space> {
   }
 
   if from.row < ramp_row { nearby.push(Space { lane: from.lane, row: from.row + 1 }) }
-  nearby.filter(to => steering.can_step(parked, kind, from, to))
+  nearby.filter(to => steering.can_step(parked, kind, from, to, limit))
 }
 
 // The tidiest drive has the fewest lane changes, and then the fewest steps.
@@ -133,12 +134,12 @@ fn effort(drive: [Space]) -> (Int, Int) {
   (lane_changes, drive.size)
 }
 
-pub spec fn are_clear(parked: [Parked], kind: Kind, drives: Drives) -> Bool {
-  every end, drive in drives { is_clear_drive(parked, kind, drive, end) }
+pub spec fn are_clear(parked: [Parked], kind: Kind, drives: Drives, limit: TiltLimit) -> Bool {
+  every end, drive in drives { is_clear_drive(parked, kind, drive, end, limit) }
 }
 
-spec fn is_start(parked: [Parked], kind: Kind, place: Space) -> Bool {
-  place.row == ramp_row and may_stand(parked, kind, place.lane, place.row)
+spec fn is_start(parked: [Parked], kind: Kind, place: Space, limit: TiltLimit) -> Bool {
+  place.row == ramp_row and may_stand(parked, kind, place.lane, place.row, limit)
 }
 
 // There's a drive to `end` that's at least as tidy as this one.
@@ -147,27 +148,40 @@ pub spec fn does_as_well(drives: Drives, end: Space, drive: [Space]) -> Bool {
 }
 
 // No step from here leads anywhere new, or makes a tidier drive.
-spec fn is_explored(parked: [Parked], kind: Kind, drives: Drives, from: Space) -> Bool {
+spec fn is_explored(
+  parked: [Parked],
+  kind: Kind,
+  drives: Drives,
+  from: Space,
+  limit: TiltLimit,
+) -> Bool {
   every to: Space {
-    if drives.get(from) is some(so_far) and may_step(parked, kind, from, to) {
+    if drives.get(from) is some(so_far) and may_step(parked, kind, from, to, limit) {
       does_as_well(drives, to, so_far + [to])
     }
   }
 }
 
 // If the drives begin at the ramp, and no single step improves on them, then no whole drive does.
-proof fn misses_nothing(parked: [Parked], kind: Kind, drives: Drives, drive: [Space], end: Space) {
-  require are_clear(parked, kind, drives)
+proof fn misses_nothing(
+  parked: [Parked],
+  kind: Kind,
+  drives: Drives,
+  drive: [Space],
+  end: Space,
+  limit: TiltLimit,
+) {
+  require are_clear(parked, kind, drives, limit)
   require every start: Space {
-    if is_start(parked, kind, start) { does_as_well(drives, start, [start]) }
+    if is_start(parked, kind, start, limit) { does_as_well(drives, start, [start]) }
   }
 
-  require every from: Space { is_explored(parked, kind, drives, from) }
+  require every from: Space { is_explored(parked, kind, drives, from, limit) }
 
-  claim if is_clear_drive(parked, kind, drive, end) { does_as_well(drives, end, drive) }
+  claim if is_clear_drive(parked, kind, drive, end, limit) { does_as_well(drives, end, drive) }
 
   if drive.size > 1 {
-    misses_nothing(parked, kind, drives, drive[..drive.size - 1], drive[drive.size - 2])
+    misses_nothing(parked, kind, drives, drive[..drive.size - 1], drive[drive.size - 2], limit)
   }
 }
 

@@ -51,3 +51,11 @@ test "there's no drive through a lane where the deck would tip too far" {
   expect drive_to(deck, :trailer, "D1") is none
   expect drive_to(deck, :car, "D1") is not none
 }
+
+test "with the tilt limit ignored, only what's parked can stop a drive" {
+  tipping = obstacles("car C13, car D13, car E13, van A1")
+  expect find_drives(tipping, :trailer, :ignored).has(at("D1"))
+
+  sealed = obstacles("trailer B1, trailer E1, van A5")
+  expect not find_drives(sealed, :car, :ignored).has(at("A1"))
+}

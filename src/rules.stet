@@ -1,6 +1,6 @@
 // The rules of the deck, stated a square at a time. Nothing here is built into the program: the
 // other modules' claims are proved against it.
-import ./ferry { Kind, Lane, Parked, Space, leverage, max_tilt, ramp_row, row_count }
+import ./ferry { Kind, Lane, Parked, Space, TiltLimit, leverage, max_tilt, ramp_row, row_count }
 
 pub spec fn covers(kind: Kind, nose: Space, lane: Int, row: Int) -> Bool {
   lane == nose.lane and nose.row <= row < nose.row + kind.length
@@ -15,32 +15,51 @@ pub spec fn tilt_of(parked: [Parked]) -> Int {
 }
 
 // A vehicle may be here for a moment: every square under it is vacant and is deck or ramp, and
-// with its weight added the deck is within its limit.
-pub spec fn may_stand(parked: [Parked], kind: Kind, lane: Lane, row: Int) -> Bool {
+// with its weight added the deck is within its limit, unless that's ignored.
+pub spec fn may_stand(
+  parked: [Parked],
+  kind: Kind,
+  lane: Lane,
+  row: Int,
+  limit: TiltLimit,
+) -> Bool {
   (every under in row..row + kind.length { is_vacant(parked, lane, under) })
     and (row + kind.length <= row_count or 1 <= lane <= 4)
-    and -max_tilt <= tilt_of(parked) + kind.tonnes * leverage(lane) <= max_tilt
+    and (limit is :ignored
+      or -max_tilt <= tilt_of(parked) + kind.tonnes * leverage(lane) <= max_tilt)
 }
 
 // One row forward, one row back, or one row forward into the next lane. A lane change sweeps both
 // lanes, from where the tail was to where the nose ends up.
-pub spec fn may_step(parked: [Parked], kind: Kind, from: Space, to: Space) -> Bool {
-  may_stand(parked, kind, to.lane, to.row)
+pub spec fn may_step(
+  parked: [Parked],
+  kind: Kind,
+  from: Space,
+  to: Space,
+  limit: TiltLimit,
+) -> Bool {
+  may_stand(parked, kind, to.lane, to.row, limit)
     and if to.lane == from.lane {
       to.row == from.row - 1 or (to.row == from.row + 1 and kind.can_reverse)
     } else {
       (to.lane == from.lane - 1 or to.lane == from.lane + 1)
         and to.row == from.row - 1
-        and may_stand(parked, kind, from.lane, to.row)
-        and may_stand(parked, kind, to.lane, from.row)
+        and may_stand(parked, kind, from.lane, to.row, limit)
+        and may_stand(parked, kind, to.lane, from.row, limit)
     }
 }
 
-pub spec fn is_clear_drive(parked: [Parked], kind: Kind, drive: [Space], end: Space) -> Bool {
+pub spec fn is_clear_drive(
+  parked: [Parked],
+  kind: Kind,
+  drive: [Space],
+  end: Space,
+  limit: TiltLimit,
+) -> Bool {
   drive.size > 0
     and drive[0].row == ramp_row
-    and may_stand(parked, kind, drive[0].lane, drive[0].row)
-    and (every at in 1..drive.size { may_step(parked, kind, drive[at - 1], drive[at]) })
+    and may_stand(parked, kind, drive[0].lane, drive[0].row, limit)
+    and (every at in 1..drive.size { may_step(parked, kind, drive[at - 1], drive[at], limit) })
     and drive[drive.size - 1] == end
 }
 
@@ -57,7 +76,7 @@ pub spec fn is_lashed(parked: [Parked], kind: Kind, space: Space) -> Bool {
 pub spec fn is_legal(parked: [Parked], kind: Kind, space: Space) -> Bool {
   space.row + kind.length <= row_count
     and is_lashed(parked, kind, space)
-    and any drive: List<Space> { is_clear_drive(parked, kind, drive, space) }
+    and any drive: List<Space> { is_clear_drive(parked, kind, drive, space, :enforced) }
 }
 
 pub spec fn lane_changes(drive: [Space]) -> Int {
