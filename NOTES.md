@@ -12,6 +12,7 @@ None.
 6. Fares count only the vehicles aboard, and each of those once.
 7. The same seed, options and moves give the same game.
 8. If I have a sure win, the hint is a sure win. README.md says what a sure win is.
+9. The reason that I'm given for a refusal is true.
 
 ## Other rules that a player would notice
 - A parked vehicle has to touch the bow or another vehicle. Without that, searching players plug the
@@ -27,6 +28,9 @@ None.
 - If your front three hold two of a kind, the one nearer the front is parked.
 - A vehicle's name alone shows the spaces for any kind, even one that you can't pick now.
 - The drive shown has the fewest lane changes, and then the fewest steps.
+- If a space is vacant and within the tilt limit but has no drive, the refusal is "it would tip the
+  deck on the way" if there would be a drive with no tilt limit, and otherwise "it can't steer there
+  from the ramp".
 - A hint is `Try: pass` if a pass is a sure win and no placement is. Otherwise it's the placement
   that the computer would play at the normal level. It's the same at every level, and it's free.
 - `quit` or the end of the input leaves with no result, and exit code 0. A bad option exits with 2,

@@ -72,6 +72,9 @@ src/ferry.stet.
 - A placement is accepted exactly when the rules allow it, so no way through is ever missed. It
   parks just that vehicle in that space, and a refused one changes nothing. The reason that's found
   for a refusal is true.
+- Tipping on the way is blamed only if there would be a drive with no tilt limit, and steering only
+  if there would be none even then. A space that's refused for steering never opens again to that
+  kind of vehicle.
 
 **The lines and the fares**
 - A deal gives both lines the same vehicles, and an empty deck.
@@ -106,7 +109,8 @@ The compiler also checks that dealing and playing use no clock and no random num
 - Reading the options, and reading a line as a command.
 - All that's printed, apart from the winner's line: the picture, the directions for a drive, the
   wording of a refusal, a pass or a hint, and the totals. In random games, a forced pass is checked
-  to blame only vehicles with no space, and a refusal to speak of the tilt if that's the only cause.
+  to blame only vehicles with no space, and the words for every space with no drive are compared
+  with a separate model's.
 - That when a placement is a sure win, the normal level's choice, and so the hint, is one too. Near
   the end of random games, the hint is compared with a trial of every move.
 - That the game is started, and has each turn and its result printed. Whole games are checked for

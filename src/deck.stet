@@ -1,7 +1,7 @@
 // The vehicles aboard. Parking is the only way to add one, and nothing moves or removes one.
 import ./ferry { Deckhand, Kind, Parked, Space, lane_count, leverage, max_tilt, row_count }
 import ./routes
-import ./rules { covers, is_clear_drive, is_legal, is_vacant }
+import ./rules { covers, has_drive, is_clear_drive, is_legal, is_vacant }
 import ./steering
 
 // `parked` is in the order of loading, so `parked[..at]` is what a vehicle found as it came aboard.
@@ -39,7 +39,8 @@ pub type Obstacle =
   | taken(Kind, Space)  // the vehicle that's in the way
   | tips(Int)           // the tilt that it would cause
   | not_lashed
-  | no_drive
+  | tips_on_the_way  // it has a drive, but for the tilt limit
+  | sealed_off       // it has none even with no tilt limit
 
 // Whether this is a true reason to refuse the placement.
 pub spec fn Obstacle.is_true(self, parked: [Parked], kind: Kind, space: Space) -> Bool {
@@ -54,10 +55,19 @@ pub spec fn Obstacle.is_true(self, parked: [Parked], kind: Kind, space: Space) -
     :tips(tilt) => tilt == rules.tilt_of(parked) + kind.tonnes * leverage(space.lane)
       and not (-max_tilt <= tilt <= max_tilt)
     :not_lashed => not rules.is_lashed(parked, kind, space)
-    :no_drive => every drive: List<Space> {
-      not is_clear_drive(parked, kind, drive, space, :enforced)
-    }
+    :tips_on_the_way => rules.may_stand(parked, kind, space.lane, space.row, :enforced)
+      and has_drive(parked, kind, space, :ignored)
+      and not has_drive(parked, kind, space, :enforced)
+    :sealed_off => rules.may_stand(parked, kind, space.lane, space.row, :enforced)
+      and not has_drive(parked, kind, space, :ignored)
   }
+}
+
+// If you're told that a space is sealed off, nothing that's parked later can open it.
+pub proof fn stays_sealed(parked: [Parked], later: [Parked], kind: Kind, space: Space) {
+  require Obstacle.sealed_off.is_true(parked, kind, space)
+
+  claim not has_drive(parked + later, kind, space, :enforced)
 }
 
 pub fn Deck.new() -> Deck { Deck {} }
@@ -101,7 +111,13 @@ fn Deck.why_unreachable(self, kind: Kind, space: Space) -> Obstacle {
   }
 
   tilt = steering.tilt_with(@parked, kind, space.lane)
-  if tilt.abs() > max_tilt { :tips(tilt) } else { :no_drive }
+  if tilt.abs() > max_tilt { return :tips(tilt) }
+
+  if routes.find_drives(@parked, kind, :ignored).has(space) {
+    :tips_on_the_way
+  } else {
+    :sealed_off
+  }
 }
 
 fn is_lashed(parked: [Parked], kind: Kind, space: Space) -> Bool {

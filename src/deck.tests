@@ -28,5 +28,6 @@ test "each refusal has its reason" {
   expect obstacle("bus C1", :car, "C4") == :taken(:bus, at("C1"))
   expect obstacle("", :bus, "A1") == :tips(-12)
   expect obstacle("car D1", :trailer, "E1") == :tips(11)
-  expect obstacle("trailer E1, trailer B1, van A5", :car, "A1") == :no_drive
+  expect obstacle("trailer E1, trailer B1, van A5", :car, "A1") == :sealed_off
+  expect obstacle("bus D1, van E4", :car, "E1") == :tips_on_the_way
 }

@@ -275,7 +275,7 @@ test "a refusal is told with the deck's own reason" with scenarios {
       "C14: it's 2 squares long, and the deck ends at row 14.",
       "D2: the trailer at D1 is in the way.",
       "F9: it has to touch the bow or another vehicle.",
-      "A1: it can't steer there, or it would tip on the way.",
+      "A1: it can't steer there from the ramp.",
     ] {
       expect output.contains("\nThe car can't park at {said}\n")
     }

@@ -63,6 +63,10 @@ pub spec fn is_clear_drive(
     and drive[drive.size - 1] == end
 }
 
+pub spec fn has_drive(parked: [Parked], kind: Kind, space: Space, limit: TiltLimit) -> Bool {
+  any drive: List<Space> { is_clear_drive(parked, kind, drive, space, limit) }
+}
+
 // A parked vehicle is lashed to the bow, or to a vehicle that's ahead, behind or alongside.
 pub spec fn is_lashed(parked: [Parked], kind: Kind, space: Space) -> Bool {
   space.row == 0
@@ -76,7 +80,7 @@ pub spec fn is_lashed(parked: [Parked], kind: Kind, space: Space) -> Bool {
 pub spec fn is_legal(parked: [Parked], kind: Kind, space: Space) -> Bool {
   space.row + kind.length <= row_count
     and is_lashed(parked, kind, space)
-    and any drive: List<Space> { is_clear_drive(parked, kind, drive, space, :enforced) }
+    and has_drive(parked, kind, space, :enforced)
 }
 
 pub spec fn lane_changes(drive: [Space]) -> Int {

@@ -56,7 +56,8 @@ pub fn refusal(kind: Kind, space: Space, obstacle: Obstacle) -> Text {
     :taken(other, nose) => "the {other.name} at {nose.name()} is in the way"
     :tips(tilt) => "the tilt would be {signed(tilt)}, and the limit is {max_tilt}"
     :not_lashed => "it has to touch the bow or another vehicle"
-    :no_drive => "it can't steer there, or it would tip on the way"
+    :tips_on_the_way => "it would tip the deck on the way"
+    :sealed_off => "it can't steer there from the ramp"
   }
 
   "The {kind.name} can't park at {space.name()}: {reason}."

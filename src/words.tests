@@ -73,7 +73,8 @@ test "each refusal says what's wrong" {
     (Obstacle.taken(:van, at("C11")), "the van at C11 is in the way"),
     (Obstacle.tips(12), "the tilt would be +12, and the limit is 10"),
     (Obstacle.not_lashed, "it has to touch the bow or another vehicle"),
-    (Obstacle.no_drive, "it can't steer there, or it would tip on the way"),
+    (Obstacle.tips_on_the_way, "it would tip the deck on the way"),
+    (Obstacle.sealed_off, "it can't steer there from the ramp"),
   )
   expect refusal(:bus, at("C12"), obstacle) == "The bus can't park at C12: {reason}."
 }
@@ -91,7 +92,7 @@ test "steering alone isn't blamed when the way is open but would tip the deck" {
   game.park(:bus, at("D1"))
   game.park(:van, at("E4"))
   expect told_of(game, :car, at("E1"))
-    == "The car can't park at E1: it can't steer there, or it would tip on the way."
+    == "The car can't park at E1: it would tip the deck on the way."
 
   game.park(:van, at("C1"))  // This is a counterweight, and it opens no lane.
   expect told_of(game, :car, at("E1")) is none
