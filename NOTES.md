@@ -36,5 +36,5 @@ None.
 - `quit` or the end of the input leaves with no result, and exit code 0. A bad option exits with 2,
   input that can't be read with 1, and lost output with 101.
 - Every turn so far is shown before the computer thinks, even if the output is a pipe or a file.
-- A line of input has no longest length, though it takes up to about eleven times its size in memory.
+- A line of input has no longest length. It takes up to about eleven times its size in memory.
 - Hard has no limit on its thinking.
