@@ -13,6 +13,11 @@ None.
 7. The same seed, options and moves give the same game.
 8. If I have a sure win, the hint is a sure win. README.md says what a sure win is.
 9. The reason that I'm given for a refusal is true.
+10. After an undo, the deck, the lines and the fares are exactly as they were before that move.
+11. Any game that I save loads again exactly as I left it, and plays on and undoes as if I'd never
+    stopped.
+12. No file can give me a game that the rules couldn't have reached.
+13. The program touches no files outside the working folder.
 
 ## Other rules that a player would notice
 - A parked vehicle has to touch the bow or another vehicle. Without that, searching players plug the
@@ -33,8 +38,21 @@ None.
   from the ramp".
 - A hint is `Try: pass` if a pass is a sure win and no placement is. Otherwise it's the placement
   that the computer would play at the normal level. It's the same at every level, and it's free.
-- `quit` or the end of the input leaves with no result, and exit code 0. A bad option exits with 2,
-  input that can't be read with 1, and lost output with 101.
+- `quit` or the end of the input exits with 0. Before sailing that gives no result, and after it
+  nothing more is printed. A bad option exits with 2, input that can't be read with 1, and lost
+  output with 101.
+- `undo` takes back your latest chosen move and every turn after it. A pass is chosen only if you
+  had a placement, in a loaded game too. The computer chooses its later replies afresh.
+- After sailing, only `undo`, `moves`, `save`, `help` and `quit` are obeyed. Any other line, even a
+  blank one, gets "The ferry has sailed."
+- A name is put in lower case for `--load` as it is for `save`. It may start with a hyphen, so
+  whatever follows `--load` is taken as the name.
+- `--load` with a bad name, `--seed`, `--second` or `--level`, even `--level normal`, is a bad option.
+- A save that fails leaves any older file whole, and play goes on.
+- A refused file exits with 1 and prints nothing on standard output. Standard error has the file,
+  the reason and the first bad line, counting blank ones. A file that ends within its heading has no
+  bad line.
+- In a file, case, spacing, CR LF, blank lines and a byte-order mark don't matter.
 - Every turn so far is shown before the computer thinks, even if the output is a pipe or a file.
 - A line of input has no longest length. It takes up to about eleven times its size in memory.
 - Hard has no limit on its thinking.
