@@ -1,0 +1,62 @@
+// A game together with every turn that led to it.
+import ./computer { Level }
+import ./ferry { Deckhand, Kind, Space }
+import ./game { Game, Move, Placement, deal }
+
+// All that's settled before the first turn.
+pub data Setup { seed: u64, level: Level, first: Deckhand }
+
+pub data Turn { before: Game, move: Move }
+
+pub type History {
+  pub readonly setup: Setup,
+  pub readonly turns: List<Turn> = [],
+  pub readonly game: Game,
+}
+  // The game was reached from the seed's deal, by permitted moves that were made before sailing.
+  claim identical(position(@turns, @game, 0), deal(@setup.seed, @setup.first))
+  claim every at, turn in @turns { turn.leads_to(position(@turns, @game, at + 1)) }
+
+// The game as it was after this many turns.
+spec fn position(turns: [Turn], latest: Game, count: Int) -> Game {
+  if 0 <= count < turns.size { turns[count].before } else { latest }
+}
+
+spec fn Turn.leads_to(self, next: Game) -> Bool {
+  not @before.is_over() and @before.permits(@move) and identical(next, @before.after(@move))
+}
+
+pub fn History.new(setup: Setup) -> History {
+  claim result.setup == setup and result.turns.is_empty()
+
+  History { setup, game: deal(setup.seed, setup.first) }
+}
+
+// Whether this is `before` with this move made and recorded, and nothing else has happened.
+pub spec fn History.follows(self, before: History, move: Move) -> Bool {
+  @setup == before.setup
+    and @turns == before.turns + [Turn { before: before.game, move }]
+    and @game.follows(before.game, move)
+}
+
+pub fn History.park(edit self, kind: Kind, space: Space) {
+  claim succeeds == (old @game).allows(kind, space)
+  claim if succeeds {
+    @follows(old self, :park(Placement { kind, space }))
+  } else {
+    identical(self, old self)
+  }
+
+  before = @game
+  @game.park(kind, space)
+  @turns.push(Turn { before, move: :park(Placement { kind, space }) })
+}
+
+pub fn History.pass(edit self) {
+  proved require not @game.is_over() and @game.permits(:pass)
+
+  claim @follows(old self, :pass)
+
+  @turns.push(Turn { before: @game, move: :pass })
+  @game.pass()
+}
