@@ -348,3 +348,22 @@ test "a bad option is refused before the game starts" with scenarios {
     expect exit_code == 2 and stdout == ""
   })
 }
+
+test "moves prints the game so far, and costs no turn" with scenarios {
+  with_machine(() => {
+    output = transcript("--seed 13 --second", "van E1\ncar D1\nmoves\npass\nmoves\n")
+    expect output.ends_with("""
+      Your move?
+      seed 13
+      level normal
+      first computer
+      computer trailer C1
+      you van E1
+      computer bus D5
+      you pass
+      computer bus C8
+      Your move?
+      You leave the dock before the ferry sails.\n
+      """)
+  })
+}

@@ -1,25 +1,27 @@
 // Plays one game over standard input and output, in whole lines.
 import io
 import ./commands
-import ./computer { Level }
+import ./computer
 import ./deck { Obstacle }
 import ./ferry { Kind, Space }
 import ./game { Game, Move, NotAtFront, Placement }
 import ./hints
+import ./history { History }
 import ./picture
+import ./record
 import ./words
 
 type Reply = moved | ask_again | quit
 
 // It has no clock and no random numbers, so the same deal, level and input give the same game.
 // `files.read` is for input that's redirected from a file.
-pub fn run(take game: Game, level: Level) uses Console, Stdout, Stdin, files.read {
+pub fn run(take history: History) uses Console, Stdout, Stdin, files.read {
   // The computer plays at the level that was asked for.
-  claim before computer_turn(_, asked) { asked == level }
+  claim before computer_turn(now) { now.setup == old history.setup }
 
   // Turns go on until the ferry sails or you quit, and there's a result only if it sails.
-  claim before computer_turn(now, _) { not now.is_over() }
-  claim before your_turn(now, _) { not now.is_over() }
+  claim before computer_turn(now) { not now.game.is_over() }
+  claim before your_turn(now, _) { not now.game.is_over() }
   claim before words.sailing(final) { final.is_over() }
   claim if succeeds { (words.sailing called) != (your_turn returned :quit) }
 
@@ -27,12 +29,14 @@ pub fn run(take game: Game, level: Level) uses Console, Stdout, Stdin, files.rea
   claim fails == (io.Reader.read_line failed _)
 
   // Each turn starts from the game that the one before left, and the result is for the last.
-  claim before take_turn(now, _, _) { is_as_left(now, old game) }
-  claim before words.sailing(final) { is_as_left(final, old game) }
+  claim before take_turn(now, _) { is_as_left(now, old history) }
+  claim before words.sailing(final) {
+    any now: History { is_as_left(now, old history) and identical(final, now.game) }
+  }
 
   // Passing can't go on forever.
-  claim computer_turn.calls.size <= turns_left(old game)
-  claim your_turn.calls.size <= turns_left(old game)
+  claim computer_turn.calls.size <= turns_left(old history.game)
+  claim your_turn.calls.size <= turns_left(old history.game)
 
   // Nothing that has been printed is held back while the computer thinks.
   claim before computer.choose(_, _) {
@@ -45,32 +49,32 @@ pub fn run(take game: Game, level: Level) uses Console, Stdout, Stdin, files.rea
 
   var input = io.stdin()
   Console.print("{words.welcome()}\n")
-  Console.print(picture.after_turn(game))
+  Console.print(picture.after_turn(history.game))
 
-  while not game.has_sailed() {
-    invariant computer_turn.calls.size + your_turn.calls.size + turns_left(game)
-      <= turns_left(old game)
+  while not history.game.has_sailed() {
+    invariant computer_turn.calls.size + your_turn.calls.size + turns_left(history.game)
+      <= turns_left(old history.game)
 
-    spec before = game
-    if take_turn(edit game, level, edit input) is :quit {
+    spec before = history.game
+    if take_turn(edit history, edit input) is :quit {
       Console.print("You leave the dock before the ferry sails.")
       return
     }
 
-    proof turn_makes_progress(before, game)
+    proof turn_makes_progress(before, history.game)
 
-    Console.print(picture.after_turn(game))
+    Console.print(picture.after_turn(history.game))
   }
 
-  Console.print("\n{words.sailing(game)}")
+  Console.print("\n{words.sailing(history.game)}")
 }
 
 // Whether this is the game as the latest turn left it, or as it was dealt if there's been none.
-spec fn is_as_left(game: Game, dealt: Game) -> Bool {
+spec fn is_as_left(history: History, dealt: History) -> Bool {
   if take_turn called {
-    last take_turn(left, _, _) returned _ and identical(game, left)
+    last take_turn(left, _) returned _ and identical(history, left)
   } else {
-    identical(game, dealt)
+    identical(history, dealt)
   }
 }
 
@@ -85,33 +89,38 @@ proof fn turn_makes_progress(before: Game, after: Game) {
   claim turns_left(after) < turns_left(before)
 }
 
-fn take_turn(edit game: Game, level: Level, edit input: io.Reader) -> Reply {
+fn take_turn(edit history: History, edit input: io.Reader) -> Reply {
+  proved require not history.game.is_over()
+
   // Nothing happens but the mover's own turn.
-  claim before your_turn(now, _) { identical(now, old game) }
-  claim before computer_turn(now, _) { identical(now, old game) }
+  claim before your_turn(now, _) { identical(now, old history) }
+  claim before computer_turn(now) { identical(now, old history) }
   claim if succeeds {
-    (any your_turn(left, _) returned reply { reply == result and identical(game, left) })
-      or (any computer_turn(left, _) returned _ { result is :moved and identical(game, left) })
+    (any your_turn(left, _) returned reply { reply == result and identical(history, left) })
+      or (any computer_turn(left) returned _ { result is :moved and identical(history, left) })
   }
 
-  if game.mover is :you { return your_turn(edit game, edit input) }
-  computer_turn(edit game, level)
+  if history.game.mover is :you { return your_turn(edit history, edit input) }
+  computer_turn(edit history)
   :moved
 }
 
-fn computer_turn(edit game: Game, level: Level) {
-  proved require game.mover is :computer
+fn computer_turn(edit history: History) {
+  proved require history.game.mover is :computer and not history.game.is_over()
 
-  claim before computer.choose(seen, asked) { identical(seen, old game) and asked == level }
-  claim any computer.choose returned move { game.follows(old game, move) }
-  claim any move: Move { game.follows(old game, move) }
+  claim before computer.choose(seen, asked) {
+    identical(seen, old history.game) and asked == old history.setup.level
+  }
+
+  claim any computer.choose returned move { history.follows(old history, move) }
+  claim any move: Move { history.follows(old history, move) }
 
   flush_before_search()
-  match computer.choose(game, level) {
-    :park(placement) => park(edit game, placement.kind, placement.space) catch _ {
-      panic("the computer chooses only placements that the game allows")
+  match computer.choose(history.game, history.setup.level) {
+    :park(placement) => park(edit history, placement.kind, placement.space) catch _ {
+      panic("the computer chooses only placements that the history allows")
     }
-    :pass => pass(edit game)
+    :pass => pass(edit history)
   }
 }
 
@@ -121,24 +130,24 @@ fn flush_before_search() {
 }
 
 // Asks until you've moved or quit. The end of the input counts as quitting.
-fn your_turn(edit game: Game, edit input: io.Reader) -> Reply {
-  proved require game.mover is :you
+fn your_turn(edit history: History, edit input: io.Reader) -> Reply {
+  proved require history.game.mover is :you and not history.game.is_over()
 
   // A pass is made for you only if you have nothing that can park. Otherwise nothing changes but by
   // the one command that moves.
-  claim before obey(now, _) { identical(now, old game) }
+  claim before obey(now, _) { identical(now, old history) }
   claim if succeeds {
-    if (old game).is_stuck() {
-      result is :moved and game.follows(old game, :pass)
+    if (old history.game).is_stuck() {
+      result is :moved and history.follows(old history, :pass)
     } else if result is :moved {
-      any obey(left, _) returned :moved { identical(game, left) }
+      any obey(left, _) returned :moved { identical(history, left) }
     } else {
-      result is :quit and identical(game, old game)
+      result is :quit and identical(history, old history)
     }
   }
 
   claim if succeeds and result is :moved {
-    any move: Move { game.follows(old game, move) }
+    any move: Move { history.follows(old history, move) }
   }
 
   // What's obeyed is the line that you typed. Another is read only if that one neither moved nor
@@ -157,38 +166,38 @@ fn your_turn(edit game: Game, edit input: io.Reader) -> Reply {
 
   claim fails == (io.Reader.read_line failed _)
 
-  if game.placements().is_empty() {
-    pass(edit game)
+  if history.game.placements().is_empty() {
+    pass(edit history)
     return :moved
   }
 
   loop {
     Console.print("Your move?")
     line = input.read_line() else return :quit
-    reply = obey(edit game, line.utf8_lossy())
+    reply = obey(edit history, line.utf8_lossy())
     if reply is not :ask_again { return reply }
   }
 }
 
-fn obey(edit game: Game, line: Str) -> Reply {
-  proved require game.mover is :you and not game.is_stuck()
+fn obey(edit history: History, line: Str) -> Reply {
+  proved require history.game.mover is :you and not history.game.is_stuck()
 
   // You move exactly when you ask for a pass or an allowed placement, and it's that move.
   claim if succeeds {
     match commands.parse(line) {
-      some(:park(kind, space)) => if (old game).allows(kind, space) {
-        result is :moved and game.follows(old game, :park(Placement { kind, space }))
+      some(:park(kind, space)) => if (old history.game).allows(kind, space) {
+        result is :moved and history.follows(old history, :park(Placement { kind, space }))
       } else {
         result is :ask_again
       }
-      some(:pass) => result is :moved and game.follows(old game, :pass)
+      some(:pass) => result is :moved and history.follows(old history, :pass)
       some(:quit) => result is :quit
       else => result is :ask_again
     }
   }
 
   // A mistake or a question costs you nothing.
-  claim if succeeds and result is not :moved { identical(game, old game) }
+  claim if succeeds and result is not :moved { identical(history, old history) }
 
   command = commands.parse(line) else {
     Console.print("Type one of these, with a square from A1 to F14:\n{words.commands}")
@@ -196,22 +205,23 @@ fn obey(edit game: Game, line: Str) -> Reply {
   }
 
   match command {
-    :park(kind, space) => return try_parking(edit game, kind, space)
+    :park(kind, space) => return try_parking(edit history, kind, space)
     :pass => {
-      pass(edit game)
+      pass(edit history)
       return :moved
     }
     :quit => return :quit
-    :show_spaces(kind) => show_spaces(game, kind)
-    :hint => show_hint(game)
+    :show_spaces(kind) => show_spaces(history.game, kind)
+    :hint => show_hint(history.game)
+    :moves => Console.print(record.text(history).trim_end())
     :help => Console.print(words.help())
   }
 
   :ask_again
 }
 
-fn try_parking(edit game: Game, kind: Kind, space: Space) -> Reply {
-  park(edit game, kind, space) catch refusal {
+fn try_parking(edit history: History, kind: Kind, space: Space) -> Reply {
+  park(edit history, kind, space) catch refusal {
     Console.print(match refusal {
       NotAtFront(_) => words.not_at_front(kind)
       Obstacle(obstacle) => words.refusal(kind, space, obstacle)
@@ -223,29 +233,29 @@ fn try_parking(edit game: Game, kind: Kind, space: Space) -> Reply {
   :moved
 }
 
-fn park(edit game: Game, kind: Kind, space: Space) {
-  claim succeeds == (old game).allows(kind, space)
+fn park(edit history: History, kind: Kind, space: Space) {
+  claim succeeds == (old history.game).allows(kind, space)
   claim if succeeds {
-    game.follows(old game, :park(Placement { kind, space }))
+    history.follows(old history, :park(Placement { kind, space }))
   } else {
-    identical(game, old game)
+    identical(history, old history)
   }
 
-  before = game
-  game.park(kind, space)
+  before = history.game
+  history.park(kind, space)
 
-  vehicle = game.deck.parked.last() else panic("a vehicle was just parked")
+  vehicle = history.game.deck.parked.last() else panic("a vehicle was just parked")
   Console.print("\n{words.parked(vehicle)}")
-  if words.stranded(before, game) is some(news) { Console.print(news) }
+  if words.stranded(before, history.game) is some(news) { Console.print(news) }
 }
 
-fn pass(edit game: Game) {
-  proved require game.mover is :you or game.is_stuck()
+fn pass(edit history: History) {
+  proved require not history.game.is_over() and history.game.permits(:pass)
 
-  claim game.follows(old game, :pass)
+  claim history.follows(old history, :pass)
 
-  Console.print("\n{words.passing(game)}")
-  game.pass()
+  Console.print("\n{words.passing(history.game)}")
+  history.pass()
 }
 
 // This works for any vehicle, so that you can see where the computer's could go too.

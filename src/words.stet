@@ -9,7 +9,7 @@ pub const commands = """
   bus C1   park your bus with its nose at C1
   bus      show where your bus can park
   pass     turn away the first vehicle in your line
-  hint, help, quit
+  moves, hint, help, quit
   """
 
 fn vehicle_table() -> Text {
@@ -68,12 +68,15 @@ pub fn choices(kind: Kind, spaces: [Space]) -> Text {
   "A {kind.name} has {spaces.size.with_noun("space", "spaces")}. Its nose can go on a *."
 }
 
-pub fn hint(move: Move) -> Text {
+// A move as you'd type it.
+pub fn command(move: Move) -> Text {
   match move {
-    :park(placement) => "Try: {placement.kind.name} {placement.space.name()}"
-    :pass => "Try: pass"
+    :park(placement) => "{placement.kind.name} {placement.space.name()}"
+    :pass => "pass"
   }
 }
+
+pub fn hint(move: Move) -> Text { "Try: {command(move)}" }
 
 pub fn parked(vehicle: Parked) -> Text {
   who = if vehicle.owner is :you { "You park" } else { "The computer parks" }
