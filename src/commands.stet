@@ -1,12 +1,13 @@
 // What a line from the player asks for.
 import ./ferry { Kind, Space, parse_space }
 
-pub type Command = park(Kind, Space) | show_spaces(Kind) | pass | moves | hint | help | quit
+pub type Command = park(Kind, Space) | show_spaces(Kind) | pass | undo | moves | hint | help | quit
 
 pub fn parse(line: Str) -> Command? {
   lower = line.lower_ascii()
   match lower.words().list() {
     ["pass"] => :pass
+    ["undo"] => :undo
     ["moves"] => :moves
     ["hint"] => :hint
     ["help"] => :help

@@ -60,3 +60,42 @@ pub fn History.pass(edit self) {
   @turns.push(Turn { before: @game, move: :pass })
   @game.pass()
 }
+
+// Whether this is `later` as it was just before your latest chosen move.
+pub spec fn History.undoes(self, later: History) -> Bool {
+  kept = @turns.size
+  @setup == later.setup
+    and kept < later.turns.size
+    and @turns == later.turns[..kept]
+    and identical(@game, later.turns[kept].before)
+    and have_a_choice(@game)
+    and every at in kept + 1..later.turns.size { not have_a_choice(later.turns[at].before) }
+}
+
+pub spec fn History.can_undo(self) -> Bool {
+  any turn in @turns { have_a_choice(turn.before) }
+}
+
+pub spec fn have_a_choice(game: Game) -> Bool { game.mover is :you and not game.is_stuck() }
+
+// Takes back your latest chosen move, which it returns, and every turn after it.
+pub fn History.undo(edit self) -> Move? {
+  claim (result is not none) == (old self).can_undo()
+  claim if result is some(move) {
+    @undoes(old self) and move == (old @turns)[@turns.size].move
+  } else {
+    identical(self, old self)
+  }
+
+  at = try @turns.find_last_where(turn => turn.is_chosen())
+  Turn { before, move } = copy @turns[at]
+  @turns.truncate(at)
+  @game = before
+  move
+}
+
+fn Turn.is_chosen(self) -> Bool {
+  claim result == have_a_choice(@before)
+
+  @before.mover is :you and not @before.placements().is_empty()
+}

@@ -1,5 +1,5 @@
 import ./deck { Obstacle }
-import ./samples { at }
+import ./samples { at, random_histories }
 
 test "each turn is recorded with the game before it, and a refusal isn't" {
   var history = History(Setup { seed: 12, level: :normal, first: :you })
@@ -13,4 +13,18 @@ test "each turn is recorded with the game before it, and a refusal isn't" {
     Turn { before: passed, move: :park(Placement { kind: :van, space: at("C1") }) },
   ]
   expect history.game.fares(:computer) == 40
+}
+
+test "undoing goes back through each time that you were asked for a move, and no further" {
+  stages = random_histories(each(0..20))
+  var history = copy stages[stages.size - 1]
+  for stage in reverse stages {
+    if stage.game.mover is :computer or stage.game.moves() == [:pass] { continue }
+    move = history.turns[stage.turns.size].move
+    expect history.undo() == move
+    expect history == stage
+  }
+
+  expect history.undo() is none
+  expect history == stages[Int(history.setup.first is :computer)]
 }

@@ -367,3 +367,26 @@ test "moves prints the game so far, and costs no turn" with scenarios {
       """)
   })
 }
+
+// What's printed before the first request for your move, and after each.
+fn answers(arguments: Str, input: Str) -> List<Text> {
+  transcript(arguments, input).split_text("Your move?\n").map(answer => Text(answer))
+}
+
+fn last_picture(output: Str) -> Text { output.lines().last_items(row_count + 4).join("\n") + "\n" }
+
+test "undo takes back each chosen move with its reply, and shows the deck as it was"
+    with scenarios {
+  with_machine(() => {
+    said = answers(
+      "--seed 13 --second",
+      "undo\nvan E1\ncar D1\nhint\npass\nmoves\nUNDO\nundo\nundo\nmoves\nvan E1\nquit\n",
+    )
+    expect said[1] == "There's nothing to take back.\n"
+    expect said[7] == "\nYou take back your pass.\n{last_picture(said[2])}"
+    expect said[8] == "\nYou take back van E1.\n{last_picture(said[0])}"
+    expect said[9] == said[1]
+    expect said[10] == "seed 13\nlevel normal\nfirst computer\ncomputer trailer C1\n"
+    expect said[11] == said[2]
+  })
+}

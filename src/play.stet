@@ -11,7 +11,7 @@ import ./picture
 import ./record
 import ./words
 
-type Reply = moved | ask_again | quit
+type Reply = moved | took_back | ask_again | quit
 
 // It has no clock and no random numbers, so the same deal, level and input give the same game.
 // `files.read` is for input that's redirected from a file.
@@ -34,9 +34,9 @@ pub fn run(take history: History) uses Console, Stdout, Stdin, files.read {
     any now: History { is_as_left(now, old history) and identical(final, now.game) }
   }
 
-  // Passing can't go on forever.
-  claim computer_turn.calls.size <= turns_left(old history.game)
-  claim your_turn.calls.size <= turns_left(old history.game)
+  // Passing can't go on forever, unless you take moves back.
+  claim History.undo called or computer_turn.calls.size <= turns_left(old history.game)
+  claim History.undo called or your_turn.calls.size <= turns_left(old history.game)
 
   // Nothing that has been printed is held back while the computer thinks.
   claim before computer.choose(_, _) {
@@ -52,8 +52,9 @@ pub fn run(take history: History) uses Console, Stdout, Stdin, files.read {
   Console.print(picture.after_turn(history.game))
 
   while not history.game.has_sailed() {
-    invariant computer_turn.calls.size + your_turn.calls.size + turns_left(history.game)
-      <= turns_left(old history.game)
+    invariant History.undo called
+      or computer_turn.calls.size + your_turn.calls.size + turns_left(history.game)
+        <= turns_left(old history.game)
 
     spec before = history.game
     if take_turn(edit history, edit input) is :quit {
@@ -118,7 +119,7 @@ fn computer_turn(edit history: History) {
   flush_before_search()
   match computer.choose(history.game, history.setup.level) {
     :park(placement) => park(edit history, placement.kind, placement.space) catch _ {
-      panic("the computer chooses only placements that the history allows")
+      panic("the computer chooses only placements that the game allows")
     }
     :pass => pass(edit history)
   }
@@ -129,18 +130,20 @@ fn flush_before_search() {
   _ = Stdout.flush()  // Lost output is reported when the program exits.
 }
 
-// Asks until you've moved or quit. The end of the input counts as quitting.
+// Asks until you've moved, taken a move back or quit. The end of the input counts as quitting.
 fn your_turn(edit history: History, edit input: io.Reader) -> Reply {
   proved require history.game.mover is :you and not history.game.is_over()
 
   // A pass is made for you only if you have nothing that can park. Otherwise nothing changes but by
-  // the one command that moves.
+  // the one command that moves or undoes.
   claim before obey(now, _) { identical(now, old history) }
   claim if succeeds {
     if (old history.game).is_stuck() {
       result is :moved and history.follows(old history, :pass)
     } else if result is :moved {
       any obey(left, _) returned :moved { identical(history, left) }
+    } else if result is :took_back {
+      history.undoes(old history)
     } else {
       result is :quit and identical(history, old history)
     }
@@ -191,13 +194,18 @@ fn obey(edit history: History, line: Str) -> Reply {
         result is :ask_again
       }
       some(:pass) => result is :moved and history.follows(old history, :pass)
+      some(:undo) => if (old history).can_undo() {
+        result is :took_back and history.undoes(old history)
+      } else {
+        result is :ask_again
+      }
       some(:quit) => result is :quit
       else => result is :ask_again
     }
   }
 
   // A mistake or a question costs you nothing.
-  claim if succeeds and result is not :moved { identical(history, old history) }
+  claim if succeeds and result is :ask_again | :quit { identical(history, old history) }
 
   command = commands.parse(line) else {
     Console.print("Type one of these, with a square from A1 to F14:\n{words.commands}")
@@ -210,6 +218,7 @@ fn obey(edit history: History, line: Str) -> Reply {
       pass(edit history)
       return :moved
     }
+    :undo => return undo(edit history)
     :quit => return :quit
     :show_spaces(kind) => show_spaces(history.game, kind)
     :hint => show_hint(history.game)
@@ -256,6 +265,16 @@ fn pass(edit history: History) {
 
   Console.print("\n{words.passing(history.game)}")
   history.pass()
+}
+
+fn undo(edit history: History) -> Reply {
+  move = history.undo() else {
+    Console.print("There's nothing to take back.")
+    return :ask_again
+  }
+
+  Console.print("\n{words.taken_back(move)}")
+  :took_back
 }
 
 // This works for any vehicle, so that you can see where the computer's could go too.

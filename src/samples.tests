@@ -1,7 +1,9 @@
 // Short ways for tests to write squares, decks and games.
 import random
+import ./computer { Level }
 import ./ferry { Deckhand, Kind, Parked, Space, parse_space }
 import ./game { Game, deal }
+import ./history { History, Setup }
 
 pub fn at(name: Str) -> Space { parse_space(name) else panic("{name} isn't a square") }
 
@@ -28,4 +30,24 @@ pub fn random_game(seed: Size) -> List<Game> {
   }
 
   positions
+}
+
+// A random game's history at the deal and after each turn. You often pass by choice.
+pub fn random_histories(seed: Size) -> List<History> {
+  var rng = random.new(seed)
+  var history =
+    History(Setup { seed: u64(seed), level: Level.all[seed % 3], first: Deckhand.all[seed % 2] })
+  var stages: List<History> = [history]
+  while not history.game.has_sailed() {
+    wants_to_pass = history.game.mover is :you and rng.below(5) == 0
+    if not wants_to_pass and rng.choice(history.game.placements()) is some(placement) {
+      history.park(placement.kind, placement.space)
+    } else {
+      history.pass()
+    }
+
+    stages.push(history)
+  }
+
+  stages
 }

@@ -9,6 +9,7 @@ pub const commands = """
   bus C1   park your bus with its nose at C1
   bus      show where your bus can park
   pass     turn away the first vehicle in your line
+  undo     take back your last move
   moves, hint, help, quit
   """
 
@@ -77,6 +78,10 @@ pub fn command(move: Move) -> Text {
 }
 
 pub fn hint(move: Move) -> Text { "Try: {command(move)}" }
+
+pub fn taken_back(move: Move) -> Text {
+  if move is :pass { "You take back your pass." } else { "You take back {command(move)}." }
+}
 
 pub fn parked(vehicle: Parked) -> Text {
   who = if vehicle.owner is :you { "You park" } else { "The computer parks" }
