@@ -18,6 +18,8 @@ pub fn parse(line: Str) -> Command? {
   }
 }
 
+pub fn Command.works_after_sailing(self) -> Bool { self is :undo | :moves | :help | :quit }
+
 // The picture has room for only three letters, so a trailer answers to those too.
 fn parse_kind(word: Str) -> Kind? {
   if word == "trl" { :trailer } else { Kind.from_name(word) }

@@ -5,12 +5,21 @@ import ./game { Move }
 import ./picture
 import ./words
 
+const sailed_prompt = "Undo, save or quit?\n"
+
 fn with_machine(scene: fn()) { scenarios.run(main, autostart: false, scene) }
 
 fn transcript(arguments: Str, input: Str) -> Text {
   result = run_command(arguments, input: input)
   expect result.exit_code == 0 and result.stderr == ""
   result.stdout
+}
+
+// The output of a game that had moves left over, each of which has to be turned down.
+fn up_to_result(output: Str) -> Text {
+  (played, some(rest)) = output.cut_text(sailed_prompt) else panic("the ferry didn't sail")
+  expect rest.replace("The ferry has sailed.\n{sailed_prompt}", "") == ""
+  played
 }
 
 fn pictures(output: Str) -> Int { output.count("_ bow _") }
@@ -50,7 +59,7 @@ fn fares_in_picture(output: Str, paint: Str) -> Int {
 test "a whole game prints the deck each turn, and totals the fares of what's drawn" with scenarios {
   arguments = "--seed {each(1, 2, 3)} {each("--level easy", "--second")}"
   with_machine(() => {
-    output = transcript(arguments, stubborn_player())
+    output = up_to_result(transcript(arguments, stubborn_player()))
     turns = output.lines().count(line => line.contains(" for $") or line.ends_with("turned away."))
     expect turns >= 8 and pictures(output) == turns + 1
 
@@ -154,7 +163,7 @@ test "the hint is a pass when only a pass is sure to win, at every level" with s
     opening = "van C1\ntrailer B1\ncar E8\nvan C12\nbus D11\ncar B11\n"
     won = transcript("--seed 12", "{opening}hint\npass\nhint\ncar B13\n")
     expect hints_given(won) == ["pass", "car B13"]
-    expect won.ends_with("\nYou win with the last vehicle aboard!\n")
+    expect won.ends_with("\nYou win with the last vehicle aboard!\n{sailed_prompt}")
 
     // Asking twice makes no move, so you can still park and lose.
     lost = transcript(
@@ -164,7 +173,7 @@ test "the hint is a pass when only a pass is sure to win, at every level" with s
     expect lost.contains(
       "Your move?\nTry: pass\nYour move?\nTry: pass\nYour move?\n\nYou park a car"
     )
-    expect lost.ends_with("\nThe computer wins with the last vehicle aboard.\n")
+    expect lost.ends_with("\nThe computer wins with the last vehicle aboard.\n{sailed_prompt}")
 
     left = transcript(
       "--seed 92",
@@ -215,7 +224,7 @@ test "each turn is followed by what it strands, and by the deck as it then is" w
     expected.add("{picture.after_turn(replay)}\n")
   }
 
-  expected.add("\n{words.sailing(replay)}\n")
+  expected.add("\n{words.sailing(replay)}\n{sailed_prompt}")
   expect expected.contains("That leaves no space for")
   with_machine(() => {
     expect transcript("--seed 22 --level easy", input) == expected
@@ -240,7 +249,7 @@ test "without --seed, games get different queues" with scenarios {
 
 test "a player who only passes earns nothing" with scenarios {
   with_machine(() => {
-    output = transcript("--seed 7", "pass\n".repeat(10))
+    output = up_to_result(transcript("--seed 7", "pass\n".repeat(10)))
     expect output.contains("\nYou pass. A car is turned away.\n")
     expect output.contains("  You         $0  nothing aboard\n")
     expect output.ends_with("\nThe computer wins.\n")
@@ -388,5 +397,35 @@ test "undo takes back each chosen move with its reply, and shows the deck as it 
     expect said[9] == said[1]
     expect said[10] == "seed 13\nlevel normal\nfirst computer\ncomputer trailer C1\n"
     expect said[11] == said[2]
+  })
+}
+
+const losing_seed_12 = "van C1\ntrailer B1\ncar E8\nvan C12\nbus D11\ncar B11\ncar E12\n"
+
+test "a lost game can be taken back after sailing, and won" with scenarios {
+  with_machine(() => {
+    said =
+      answers("--seed 12", "{losing_seed_12}hint\npass\nhelp\nundo\nhint\npass\ncar B13\nmoves\n")
+    expect said[7].ends_with(
+      [
+        "\nThe computer wins with the last vehicle aboard.\n",
+        "The ferry has sailed.\n",
+        "The ferry has sailed.\n",
+        "{words.help()}\n",
+        "\nYou take back car E12.\n{last_picture(said[6])}",
+      ].join(sailed_prompt)
+    )
+    expect said[8] == "Try: pass\n"
+    expect said[10].contains("\nYou win with the last vehicle aboard!\n{sailed_prompt}seed 12\n")
+    expect said[10].ends_with("car F11\nyou pass\ncomputer car E12\nyou car B13\n{sailed_prompt}")
+  })
+}
+
+test "after sailing, quitting prints nothing, and other lines are turned down" with scenarios {
+  with_machine(() => {
+    ending = transcript("--seed 12", losing_seed_12)
+    expect transcript("--seed 12", "{losing_seed_12}QUIT\nundo\n") == ending
+    expect transcript("--seed 12", "{losing_seed_12}\ncar\ncar A4\nboat\nundo 2\n")
+      == ending + "The ferry has sailed.\n{sailed_prompt}".repeat(5)
   })
 }

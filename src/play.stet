@@ -13,26 +13,30 @@ import ./words
 
 type Reply = moved | took_back | ask_again | quit
 
+table Stage | prompt: Str {
+  loading   | "Your move?"
+  sailed    | "Undo, save or quit?"
+}
+
 // It has no clock and no random numbers, so the same deal, level and input give the same game.
 // `files.read` is for input that's redirected from a file.
 pub fn run(take history: History) uses Console, Stdout, Stdin, files.read {
   // The computer plays at the level that was asked for.
   claim before computer_turn(now) { now.setup == old history.setup }
 
-  // Turns go on until the ferry sails or you quit, and there's a result only if it sails.
+  // Turns go on until the ferry sails, there's a result only if it sails, and only you end the
+  // game.
   claim before computer_turn(now) { not now.game.is_over() }
   claim before your_turn(now, _) { not now.game.is_over() }
   claim before words.sailing(final) { final.is_over() }
-  claim if succeeds { (words.sailing called) != (your_turn returned :quit) }
+  claim if succeeds { (after_sailing returned :quit) != (your_turn returned :quit) }
 
   // Only input that can't be read ends a game in an error.
   claim fails == (io.Reader.read_line failed _)
 
   // Each turn starts from the game that the one before left, and the result is for the last.
   claim before take_turn(now, _) { is_as_left(now, old history) }
-  claim before words.sailing(final) {
-    any now: History { is_as_left(now, old history) and identical(final, now.game) }
-  }
+  claim never uses words.sailing except [take_turn]
 
   // Passing can't go on forever, unless you take moves back.
   claim History.undo called or computer_turn.calls.size <= turns_left(old history.game)
@@ -49,25 +53,22 @@ pub fn run(take history: History) uses Console, Stdout, Stdin, files.read {
 
   var input = io.stdin()
   Console.print("{words.welcome()}\n")
-  Console.print(picture.after_turn(history.game))
 
-  while not history.game.has_sailed() {
+  loop {
     invariant History.undo called
       or computer_turn.calls.size + your_turn.calls.size + turns_left(history.game)
         <= turns_left(old history.game)
 
-    spec before = history.game
-    if take_turn(edit history, edit input) is :quit {
-      Console.print("You leave the dock before the ferry sails.")
-      return
-    }
-
-    proof turn_makes_progress(before, history.game)
-
     Console.print(picture.after_turn(history.game))
-  }
 
-  Console.print("\n{words.sailing(history.game)}")
+    spec before = history.game
+    reply = take_turn(edit history, edit input)
+    if reply is :quit { return }
+
+    if reply is :moved {
+      proof turn_makes_progress(before, history.game)
+    }
+  }
 }
 
 // Whether this is the game as the latest turn left it, or as it was dealt if there's been none.
@@ -91,16 +92,22 @@ proof fn turn_makes_progress(before: Game, after: Game) {
 }
 
 fn take_turn(edit history: History, edit input: io.Reader) -> Reply {
-  proved require not history.game.is_over()
+  claim before words.sailing(final) { identical(final, old history.game) }
+  claim if succeeds { (words.sailing called) == (old history.game).is_over() }
 
-  // Nothing happens but the mover's own turn.
+  // Nothing happens but the mover's own turn, or what you ask for after sailing.
+  claim before after_sailing(now, _) { identical(now, old history) }
   claim before your_turn(now, _) { identical(now, old history) }
   claim before computer_turn(now) { identical(now, old history) }
   claim if succeeds {
     (any your_turn(left, _) returned reply { reply == result and identical(history, left) })
+      or (any after_sailing(left, _) returned reply {
+        reply == result and identical(history, left)
+      })
       or (any computer_turn(left) returned _ { result is :moved and identical(history, left) })
   }
 
+  if history.game.has_sailed() { return after_sailing(edit history, edit input) }
   if history.game.mover is :you { return your_turn(edit history, edit input) }
   computer_turn(edit history)
   :moved
@@ -130,18 +137,17 @@ fn flush_before_search() {
   _ = Stdout.flush()  // Lost output is reported when the program exits.
 }
 
-// Asks until you've moved, taken a move back or quit. The end of the input counts as quitting.
 fn your_turn(edit history: History, edit input: io.Reader) -> Reply {
   proved require history.game.mover is :you and not history.game.is_over()
 
   // A pass is made for you only if you have nothing that can park. Otherwise nothing changes but by
   // the one command that moves or undoes.
-  claim before obey(now, _) { identical(now, old history) }
+  claim before obey(now, _, _) { identical(now, old history) }
   claim if succeeds {
     if (old history.game).is_stuck() {
       result is :moved and history.follows(old history, :pass)
     } else if result is :moved {
-      any obey(left, _) returned :moved { identical(history, left) }
+      any obey(left, _, _) returned :moved { identical(history, left) }
     } else if result is :took_back {
       history.undoes(old history)
     } else {
@@ -153,9 +159,49 @@ fn your_turn(edit history: History, edit input: io.Reader) -> Reply {
     any move: Move { history.follows(old history, move) }
   }
 
-  // What's obeyed is the line that you typed. Another is read only if that one neither moved nor
-  // quit, and you leave only by the command or at the end of the input.
-  claim before obey(_, line) {
+  claim if succeeds { (result is :quit) == (ask returned :quit) }
+
+  if history.game.placements().is_empty() {
+    pass(edit history)
+    return :moved
+  }
+
+  reply = ask(edit history, :loading, edit input)
+  if reply is :quit { Console.print("You leave the dock before the ferry sails.") }
+  reply
+}
+
+fn after_sailing(edit history: History, edit input: io.Reader) -> Reply {
+  proved require history.game.is_over()
+
+  // Only an undo can change a game that has sailed.
+  claim if succeeds {
+    if result is :took_back {
+      history.undoes(old history)
+    } else {
+      result is :quit and identical(history, old history)
+    }
+  }
+
+  claim if succeeds { ask returned result }
+
+  Console.print("\n{words.sailing(history.game)}")
+  ask(edit history, :sailed, edit input)
+}
+
+spec fn Stage.suits(self, game: Game) -> Bool {
+  if self is :sailed { game.is_over() } else { game.mover is :you and not game.is_stuck() }
+}
+
+// Asks until you've moved, taken a move back or quit. The end of the input counts as quitting.
+fn ask(edit history: History, stage: Stage, edit input: io.Reader) -> Reply {
+  proved require stage.suits(history.game)
+
+  claim before obey(now, _, _) { identical(now, old history) }
+
+  // What's obeyed is the line that you typed. Another is read only if that one changed nothing and
+  // didn't quit, and you leave only by the command or at the end of the input.
+  claim before obey(_, _, line) {
     last io.Reader.read_line returned some(typed) and line == typed.utf8_lossy()
   }
 
@@ -169,23 +215,19 @@ fn your_turn(edit history: History, edit input: io.Reader) -> Reply {
 
   claim fails == (io.Reader.read_line failed _)
 
-  if history.game.placements().is_empty() {
-    pass(edit history)
-    return :moved
-  }
-
   loop {
-    Console.print("Your move?")
+    Console.print(stage.prompt)
     line = input.read_line() else return :quit
-    reply = obey(edit history, line.utf8_lossy())
+    reply = obey(edit history, stage, line.utf8_lossy())
     if reply is not :ask_again { return reply }
   }
 }
 
-fn obey(edit history: History, line: Str) -> Reply {
-  proved require history.game.mover is :you and not history.game.is_stuck()
+fn obey(edit history: History, stage: Stage, line: Str) -> Reply {
+  proved require stage.suits(history.game)
 
-  // You move exactly when you ask for a pass or an allowed placement, and it's that move.
+  // You move exactly when you ask for an allowed placement or a pass before sailing, and it's that
+  // move.
   claim if succeeds {
     match commands.parse(line) {
       some(:park(kind, space)) => if (old history.game).allows(kind, space) {
@@ -193,7 +235,7 @@ fn obey(edit history: History, line: Str) -> Reply {
       } else {
         result is :ask_again
       }
-      some(:pass) => result is :moved and history.follows(old history, :pass)
+      some(:pass) if stage is :loading => result is :moved and history.follows(old history, :pass)
       some(:undo) => if (old history).can_undo() {
         result is :took_back and history.undoes(old history)
       } else {
@@ -207,7 +249,13 @@ fn obey(edit history: History, line: Str) -> Reply {
   // A mistake or a question costs you nothing.
   claim if succeeds and result is :ask_again | :quit { identical(history, old history) }
 
-  command = commands.parse(line) else {
+  parsed = commands.parse(line)
+  if stage is :sailed and parsed?.works_after_sailing() != true {
+    Console.print("The ferry has sailed.")
+    return :ask_again
+  }
+
+  command = parsed else {
     Console.print("Type one of these, with a square from A1 to F14:\n{words.commands}")
     return :ask_again
   }
