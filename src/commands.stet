@@ -1,13 +1,25 @@
 // What a line from the player asks for.
 import ./ferry { Kind, Space, parse_space }
+import ./saves
 
-pub type Command = park(Kind, Space) | show_spaces(Kind) | pass | undo | moves | hint | help | quit
+pub type Command =
+  | park(Kind, Space)
+  | show_spaces(Kind)
+  | pass
+  | undo
+  | save(saves.Name?)  // none if the name is bad or missing
+  | moves
+  | hint
+  | help
+  | quit
 
 pub fn parse(line: Str) -> Command? {
   lower = line.lower_ascii()
   match lower.words().list() {
     ["pass"] => :pass
     ["undo"] => :undo
+    ["save", name] => :save(saves.parse_name(name))
+    ["save", ..] => :save(none)
     ["moves"] => :moves
     ["hint"] => :hint
     ["help"] => :help
@@ -18,7 +30,9 @@ pub fn parse(line: Str) -> Command? {
   }
 }
 
-pub fn Command.works_after_sailing(self) -> Bool { self is :undo | :moves | :help | :quit }
+pub fn Command.works_after_sailing(self) -> Bool {
+  self is :undo | :save(_) | :moves | :help | :quit
+}
 
 // The picture has room for only three letters, so a trailer answers to those too.
 fn parse_kind(word: Str) -> Kind? {

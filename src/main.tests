@@ -1,5 +1,7 @@
 // These tests run the real main on a simulated machine.
-import server/scenarios { CommandResult, run_command }
+import server/scenarios {
+  CommandResult, check_concurrent, main_host, read_file, run_command, write_file,
+}
 import ./ferry { Deckhand, Kind, Space, lane_count, row_count }
 import ./game { Move }
 import ./picture
@@ -427,5 +429,78 @@ test "after sailing, quitting prints nothing, and other lines are turned down" w
     expect transcript("--seed 12", "{losing_seed_12}QUIT\nundo\n") == ending
     expect transcript("--seed 12", "{losing_seed_12}\ncar\ncar A4\nboat\nundo 2\n")
       == ending + "The ferry has sailed.\n{sailed_prompt}".repeat(5)
+  })
+}
+
+const heading_12 = "seed 12\nlevel normal\nfirst you\n"
+
+const late_game = """
+  seed 170
+  level easy
+  first you
+  you van C1
+  computer trailer D1
+  you car A1
+  computer bus C4
+  you van D6
+  computer trailer D9
+  you car F1
+  computer bus C8
+  you car B1
+  computer van E1
+  you trailer B3
+  computer car E10
+  you car C12
+  computer van B8
+  you pass
+  computer car F3
+  you pass
+  computer car E4
+  you pass
+  computer car A3\n
+  """
+
+test "save writes the record, forced passes and all, over any older file" with scenarios {
+  with_machine(() => {
+    said = answers(
+      "--seed 170 --level easy",
+      "van C1\nsave late-1\nsave\nsave ../x\nsave two words\n"
+        + "car A1\nvan D6\ncar F1\ncar B1\ntrailer B3\ncar C12\nSave Late-1\nquit\n",
+    )
+    expect said[2] == "Saved late-1.ferry. Go on later with --load late-1.\n"
+    for answer in said[3..6] {
+      expect answer == "A name is 1 to 32 letters, digits or hyphens.\n"
+    }
+
+    expect said[11].ends_with("\nThe computer wins.\n{sailed_prompt}{said[2]}{sailed_prompt}")
+    expect read_file("late-1.ferry") == late_game
+  })
+}
+
+test "if a save fails, the older file stays whole and play goes on" with scenarios {
+  with_machine(() => {
+    write_file("x.ferry", late_game)
+    main_host().edit_disk(disk => { disk.free_bytes = 5 })
+    said = answers("--seed 12", "save x\nvan C1\n")
+    expect said[1] == "Couldn't save x.ferry.\n" and said[2].starts_with("\nYou park a van at C1")
+    expect read_file("x.ferry") == late_game
+  })
+}
+
+test "a kill, a power loss or a failing disk leaves the old save or the new one" with scenarios {
+  with_machine(() => {
+    _ = transcript("--seed 12", "save x\n")
+    var output = ""
+    simulate(() => { output = run_command("--seed 1", input: "save x\n").stdout })
+
+    kept = read_file("x.ferry")
+    expect kept == "seed 1\nlevel normal\nfirst you\n"
+      or (kept == heading_12 and not output.contains("Saved"))
+  })
+}
+
+test "two games that are saved under one name at once leave one of them whole" with scenarios {
+  with_machine(() => {
+    check_concurrent("--seed 1", "--seed 222", first_input: "save x\n", second_input: "save x\n")
   })
 }

@@ -9,6 +9,7 @@ import ./hints
 import ./history { History }
 import ./picture
 import ./record
+import ./saves
 import ./words
 
 type Reply = moved | took_back | ask_again | quit
@@ -19,8 +20,10 @@ table Stage | prompt: Str {
 }
 
 // It has no clock and no random numbers, so the same deal, level and input give the same game.
-// `files.read` is for input that's redirected from a file.
-pub fn run(take history: History) uses Console, Stdout, Stdin, files.read {
+pub fn run(take history: History) uses Console, Stdout, Stdin, files {
+  // `files.read` is for input that's redirected from a file.
+  claim never uses files except [files.read, saves.save]
+
   // The computer plays at the level that was asked for.
   claim before computer_turn(now) { now.setup == old history.setup }
 
@@ -249,6 +252,11 @@ fn obey(edit history: History, stage: Stage, line: Str) -> Reply {
   // A mistake or a question costs you nothing.
   claim if succeeds and result is :ask_again | :quit { identical(history, old history) }
 
+  // Nothing is saved but this game, when you ask, and under the name that you gave.
+  claim before saves.save(name, saved) {
+    commands.parse(line) == :save(name) and identical(saved, old history)
+  }
+
   parsed = commands.parse(line)
   if stage is :sailed and parsed?.works_after_sailing() != true {
     Console.print("The ferry has sailed.")
@@ -270,6 +278,8 @@ fn obey(edit history: History, stage: Stage, line: Str) -> Reply {
     :quit => return :quit
     :show_spaces(kind) => show_spaces(history.game, kind)
     :hint => show_hint(history.game)
+    :save(some(name)) => save(name, history)
+    :save(none) => Console.print(saves.name_rule)
     :moves => Console.print(record.text(history).trim_end())
     :help => Console.print(words.help())
   }
@@ -323,6 +333,15 @@ fn undo(edit history: History) -> Reply {
 
   Console.print("\n{words.taken_back(move)}")
   :took_back
+}
+
+fn save(name: saves.Name, history: History) {
+  saves.save(name, history) catch _ {
+    Console.print("Couldn't save {name}.ferry.")
+    return
+  }
+
+  Console.print("Saved {name}.ferry. Go on later with --load {name}.")
 }
 
 // This works for any vehicle, so that you can see where the computer's could go too.
