@@ -99,3 +99,31 @@ fn Turn.is_chosen(self) -> Bool {
 
   @before.mover is :you and not @before.placements().is_empty()
 }
+
+// A record leaves nothing out: the setup and the moves settle the game, and all that undo can
+// reach.
+pub proof fn moves_settle_the_history(a: History, b: History) {
+  require have_same_record(a, b)
+
+  claim identical(a, b)
+
+  prove every count in 0..=a.turns.size {
+    identical(position(a.turns, a.game, count), position(b.turns, b.game, count))
+  } by {
+    moves_settle_a_position(a, b, count)
+  }
+}
+
+spec fn have_same_record(a: History, b: History) -> Bool {
+  a.setup == b.setup
+    and a.turns.size == b.turns.size
+    and every at, turn in a.turns { turn.move == b.turns[at].move }
+}
+
+proof fn moves_settle_a_position(a: History, b: History, count: Int) {
+  require have_same_record(a, b), 0 <= count <= a.turns.size
+
+  claim identical(position(a.turns, a.game, count), position(b.turns, b.game, count))
+
+  if count > 0 { moves_settle_a_position(a, b, count - 1) }
+}

@@ -290,7 +290,7 @@ fn obey(edit history: History, stage: Stage, line: Str) -> Reply {
 fn try_parking(edit history: History, kind: Kind, space: Space) -> Reply {
   park(edit history, kind, space) catch refusal {
     Console.print(match refusal {
-      NotAtFront(_) => words.not_at_front(kind)
+      NotAtFront(_) => words.not_at_front(kind, :you)
       Obstacle(obstacle) => words.refusal(kind, space, obstacle)
     })
 

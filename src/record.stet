@@ -1,6 +1,14 @@
 // A game as text: three lines of heading, and then a line for each turn.
+import ./commands
+import ./computer { Level }
+import ./deck { Obstacle }
+import ./ferry { Deckhand }
+import ./game { Move, NotAtFront, Placement }
 import ./history { History, Setup }
 import ./words
+
+// Why a record is refused. It has no bad line if it ends within its heading.
+pub data Fault { line_number: Size?, reason: Text }
 
 pub fn text(history: History) -> Text {
   Setup { seed, level, first } = history.setup
@@ -10,4 +18,100 @@ pub fn text(history: History) -> Text {
   }
 
   lines
+}
+
+// Plays the turns as they're written, and fails at the first line that's wrong.
+pub fn parse(written: Str) -> History {
+  claim never uses computer.choose
+
+  lower = written.lower_ascii()
+  var lines = Lines { rest: lower.trim_prefix("\u{feff}") }
+  var history = History(parse_heading(edit lines))
+  while lines.next() is some(line) {
+    (mover, move) = parse_turn(line)
+      else fail lines.fault("Expected a turn, such as `you van C1` or `computer pass`.")
+    replay(edit history, mover, move) catch refused { fail lines.fault(refused.reason) }
+  }
+
+  history
+}
+
+fn parse_heading(edit lines: Lines) -> Setup {
+  seed = lines.value_of("seed", word => word.to_u64())
+    else fail lines.fault("Expected `seed` and a number from 0 to {u64.max_value()}.")
+  level = lines.value_of("level", word => Level.from_name(word))
+    else fail lines.fault("Expected `level easy`, `level normal` or `level hard`.")
+  first = lines.value_of("first", word => Deckhand.from_name(word))
+    else fail lines.fault("Expected `first you` or `first computer`.")
+  Setup { seed, level, first }
+}
+
+fn parse_turn(line: Str) -> (Deckhand, Move)? {
+  who = try line.words().first()
+  mover = try Deckhand.from_name(who)
+  match try commands.parse(line.trim_start().trim_prefix(who)) {
+    :park(kind, space) => (mover, Move.park(Placement { kind, space }))
+    :pass => (mover, Move.pass)
+    else => none
+  }
+}
+
+type IllegalTurn { reason: Text }
+
+fn replay(edit history: History, mover: Deckhand, move: Move) {
+  // A turn is accepted exactly when it could have been played, and then it's that turn.
+  spec before = old history.game
+  claim succeeds == (not before.is_over() and mover == before.mover and before.permits(move))
+  claim if succeeds { history.follows(old history, move) }
+
+  if history.game.has_sailed() { fail IllegalTurn { reason: "The ferry has sailed." } }
+  if mover != history.game.mover {
+    fail IllegalTurn {
+      reason: if mover is :you { "It's the computer's turn." } else { "It's your turn." },
+    }
+  }
+
+  match move {
+    :park(Placement { kind, space }) => history.park(kind, space) catch refusal {
+      reason = match refusal {
+        NotAtFront(_) => words.not_at_front(kind, mover)
+        Obstacle(obstacle) => words.refusal(kind, space, obstacle)
+      }
+
+      fail IllegalTurn { reason }
+    }
+    :pass => {
+      if mover is :computer and not history.game.placements().is_empty() {
+        fail IllegalTurn { reason: "The computer can't pass while it has a placement." }
+      }
+
+      history.pass()
+    }
+  }
+}
+
+// The lines that aren't blank. `count` is how many have been read, blank or not.
+type Lines { rest: Str, count: Size = 0, has_ended: Bool = false }
+
+fn Lines.next(edit self) -> Str? {
+  while not @rest.is_empty() {
+    (line, rest) = @rest.cut('\n')
+    @rest = rest else ""
+    @count += 1
+    if not line.is_blank() { return line }
+  }
+
+  @has_ended = true
+  none
+}
+
+// Reads the next line as this key and one word.
+fn Lines.value_of<T: Plain>(edit self, key: Str, parse_word: fn(Str) -> T?) -> T? {
+  line = try @next()
+  [first, word] = line.words().list() else return none
+  if first == key { parse_word(word) } else { none }
+}
+
+fn Lines.fault(self, reason: Str) -> Fault {
+  Fault { line_number: if @has_ended { none } else { @count }, reason }
 }

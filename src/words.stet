@@ -48,8 +48,9 @@ pub fn welcome() -> Text { [goal, vehicle_table(), commands].join("\n\n") }
 
 pub fn help() -> Text { [goal, vehicle_table(), details, commands].join("\n\n") }
 
-pub fn not_at_front(kind: Kind) -> Text {
-  "There's no {kind.name} in the front {front_size} of your line."
+pub fn not_at_front(kind: Kind, hand: Deckhand) -> Text {
+  whose = if hand is :you { "your" } else { "the computer's" }
+  "There's no {kind.name} in the front {front_size} of {whose} line."
 }
 
 pub fn refusal(kind: Kind, space: Space, obstacle: Obstacle) -> Text {
