@@ -353,7 +353,19 @@ test "a line that's nearly a command neither moves nor quits" with scenarios {
 }
 
 test "a bad option is refused before the game starts" with scenarios {
-  arguments = each("--seed -1", "--seed 18446744073709551616", "--level expert", "extra")
+  arguments = each(
+    "--seed -1",
+    "--seed 18446744073709551616",
+    "--level expert",
+    "extra",
+    "--load",
+    "--load ''",
+    "--load ../x",
+    "--load x.ferry",
+    "--load x --seed 1",
+    "--level normal --load x",
+    "--load x --second",
+  )
   with_machine(() => {
     CommandResult { exit_code, stdout, .. } = run_command(arguments)
     expect exit_code == 2 and stdout == ""
@@ -502,5 +514,111 @@ test "a kill, a power loss or a failing disk leaves the old save or the new one"
 test "two games that are saved under one name at once leave one of them whole" with scenarios {
   with_machine(() => {
     check_concurrent("--seed 1", "--seed 222", first_input: "save x\n", second_input: "save x\n")
+  })
+}
+
+fn opening(title: Str) -> Text { "LAST CAR ABOARD ({title})\n\n{words.welcome()}\n\n" }
+
+test "a game that has sailed loads at its result, and undo goes past forced passes" with scenarios {
+  with_machine(() => {
+    played = answers(
+      "--seed 170 --level easy",
+      "van C1\ncar A1\nvan D6\ncar F1\ncar B1\ntrailer B3\ncar C12\nsave late-1\n",
+    )
+    (turns, some(ending)) = played[7].cut_text("\nThe ferry sails!") else panic("it didn't sail")
+
+    said = answers("--load late-1", "moves\nundo\nundo\nmoves\ntrailer B3\nquit\n")
+    expect said[0]
+      == [
+        "{opening("seed 170, easy")}{last_picture(turns)}\nThe ferry sails!{ending.cut_text(sailed_prompt).0}",
+        late_game,
+        "\nYou take back car C12.\n{last_picture(played[6])}",
+      ].join(sailed_prompt)
+    expect said[1] == "\nYou take back trailer B3.\n{last_picture(played[5])}"
+    expect said[2] == late_game.cut_text("you trailer B3").0
+    expect said[3] == played[6]
+  })
+}
+
+test "a puzzle's turns are played as written, and after an undo the computer thinks"
+    with scenarios {
+  with_machine(() => {
+    write_file(
+      "puzzle.ferry",
+      "Seed 12\r\n  level   NORMAL\r\nfirst you\r\n\r\n"
+        + "you van c1\r\nComputer car D1\r\nyou trl E1\r\ncomputer van B1",
+    )
+    said = answers("--load puzzle", "moves\nundo\nundo\nvan C1\nmoves\nquit\n")
+    expect said[1] == "{heading_12}you van C1\ncomputer car D1\nyou trailer E1\ncomputer van B1\n"
+    expect said[2].starts_with("\nYou take back trailer E1.\n")
+    expect said[3] == "\nYou take back van C1.\n{picture.after_turn(game.deal(12, :you))}\n"
+    expect said[5] == "{heading_12}you van C1\ncomputer trailer D2\n"
+  })
+}
+
+test "a file may end before the computer's turn, your forced pass or any turn" with scenarios {
+  with_machine(() => {
+    write_file("reply.ferry", "{heading_12}you van C1\n")
+    rest = transcript("--seed 12", "van C1\nmoves\nquit\n").cut_text("up lane C.\n").1
+    expect transcript("--load reply", "moves\nquit\n").strip_prefix(opening("seed 12, normal"))
+      == rest
+    expect rest is not none
+
+    write_file("stuck.ferry", late_game.cut_text("you pass").0)
+    expect transcript("--load stuck", "moves\n").ends_with("{late_game}{sailed_prompt}")
+
+    write_file("new.ferry", heading_12)
+    expect transcript("--load new", "") == transcript("--seed 12", "")
+  })
+}
+
+test "any name that saves also loads, even one that looks like an option" with scenarios {
+  name = each("Late-1", "-x", "-", "--", "--second", "--help")
+  with_machine(() => {
+    _ = transcript("--seed 12", "save {name}\n")
+    expect answers("--load {name}", "moves\n")[1] == heading_12
+  })
+}
+
+test "a refused file is named on standard error, with its first bad line and why" with scenarios {
+  with_machine(() => {
+    write_file("idle.ferry", "{heading_12}\nyou van C1\ncomputer pass\nyou trailer B1\n")
+    write_file(
+      "tipped.ferry",
+      "seed 150\nlevel normal\nfirst you\n"
+        + "you trailer C1\ncomputer car B1\nyou bus D5\ncomputer bus F1\nyou car D1\nnonsense\n",
+    )
+    write_file("short.ferry", "seed 1\nlevel easy\n")
+    write_file("binary.ferry", concat(["seed 1\nlevel easy\nfirst you", [0xff]]))
+    write_file("folder.ferry/x", "")
+
+    for (name, why) in [
+      ("idle", "line 6: The computer can't pass while it has a placement."),
+      ("tipped", "line 8: The car can't park at D1: it would tip the deck on the way."),
+      ("short", "It ends too soon. Expected `first you` or `first computer`."),
+      ("binary", "line 3: Expected `first you` or `first computer`."),
+      ("folder", "it's a folder"),
+      ("missing", "no such file or folder"),
+    ] {
+      expect run_command("--load {name}", input: "quit\n")
+        == CommandResult { exit_code: 1, stderr: "last-car-aboard: {name}.ferry: {why}\n" }
+    }
+  })
+}
+
+test "a game that's saved at any prompt plays on and undoes as if you'd never stopped"
+    with scenarios {
+  set_time_limit(120s)
+
+  // This has a sailing, forced passes and a chosen one, and is then undone to its start.
+  lines = (
+    "van C1\ncar A1\nvan D6\ncar F1\ncar B1\ntrailer B3\ncar C12\nundo\npass\n" + "undo\n".repeat(8)
+  ).lines()
+  stop = each(0..lines.size)
+  (earlier, later) = (lines[..stop].join("\n"), lines[stop..].join("\nmoves\n"))
+  with_machine(() => {
+    unbroken = transcript("--seed 170 --level easy", "{earlier}\nsave x\nhelp\n{later}")
+    (_, some(rest)) = unbroken.cut_text(words.help()) else panic("there's no help")
+    expect transcript("--load x", "help\n{later}").cut_text(words.help()).1 == rest
   })
 }

@@ -10,6 +10,14 @@ import ./words
 // Why a record is refused. It has no bad line if it ends within its heading.
 pub data Fault { line_number: Size?, reason: Text }
 
+pub fn Fault.text(self) -> Text {
+  if @line_number is some(number) {
+    "line {number}: {@reason}"
+  } else {
+    "It ends too soon. {@reason}"
+  }
+}
+
 pub fn text(history: History) -> Text {
   Setup { seed, level, first } = history.setup
   var lines = "seed {seed}\nlevel {level.name}\nfirst {first.name}\n"

@@ -14,8 +14,30 @@ pub fn save(name: Name, history: History) {
   claim before io.save(_, contents, _) { contents == record.text(history).bytes }
   claim succeeds == (io.save returned _)
 
-  io.save("./{name}.ferry", record.text(history))
+  io.save(path(name), record.text(history))
 }
+
+pub fn load(name: Name) -> History {
+  claim never uses files except [files.read]
+  claim before record.parse(written) {
+    any io.read returned bytes { written == bytes.utf8_lossy() }
+  }
+
+  claim if succeeds {
+    any record.parse returned parsed { identical(result, parsed) }
+  }
+
+  // Reading a named pipe could wait forever.
+  file = path(name)
+  if io.stat(file) is some(found) and found.kind is not :file | :folder {
+    fail io.error(file, :not_file)
+  }
+
+  // A byte that isn't UTF-8 spoils only its own line, so the first bad line can still be named.
+  record.parse(io.read(file).utf8_lossy())
+}
+
+fn path(name: Name) -> Path { "./{name}.ferry" }
 
 test "a name is 1 to 32 ASCII letters, digits or hyphens, in lower case" {
   expect parse_name("Late-1") == "late-1"

@@ -31,3 +31,29 @@ grep -q 'standard input' errors
 code=0; "$PROGRAM" --seed 7 --second < /dev/null > /dev/full 2> errors || code=$?
 test "$code" = 101
 grep -q 'standard output' errors
+
+# A link doesn't lead a save or a load out of the working folder, and a named pipe isn't waited for.
+printf 'save outside\n' | "$PROGRAM" --seed 7 > out
+cp outside.ferry before
+mkdir inner
+cd inner
+ln -s ../outside.ferry link.ferry
+mkfifo pipe.ferry
+for name in link pipe; do
+  echo "save $name" | timeout 20 "$PROGRAM" --seed 8 | grep "^Couldn't save $name.ferry.$" > out
+  code=0; timeout 20 "$PROGRAM" --load $name < /dev/null > out 2> errors || code=$?
+  test "$code" = 1
+  test ! -s out
+  grep -q "$name.ferry" errors
+done
+cd ..
+cmp outside.ferry before
+
+# A file has no longest length: ten million blank lines are counted, and so is a long bad one.
+{ cat outside.ferry; head -c 10000000 /dev/zero | tr '\0' '\n'; echo 'you car A1'; } > long.ferry
+echo moves | "$PROGRAM" --load long > out
+grep -q '^you car A1$' out
+cat input >> long.ferry
+code=0; "$PROGRAM" --load long < /dev/null > out 2> errors || code=$?
+test "$code" = 1
+grep -q 'long.ferry: line 10000005:' errors
