@@ -42,8 +42,8 @@ pub fn run(take history: History) uses Console, Stdout, Stdin, files {
   claim never uses words.sailing except [take_turn]
 
   // Passing can't go on forever, unless you take moves back.
-  claim History.undo called or computer_turn.calls.size <= turns_left(old history.game)
-  claim History.undo called or your_turn.calls.size <= turns_left(old history.game)
+  claim take_turn returned :took_back or computer_turn.calls.size <= turns_left(old history.game)
+  claim take_turn returned :took_back or your_turn.calls.size <= turns_left(old history.game)
 
   // Nothing that has been printed is held back while the computer thinks.
   claim before computer.choose(_, _) {
@@ -58,28 +58,21 @@ pub fn run(take history: History) uses Console, Stdout, Stdin, files {
   Console.print("{words.welcome()}\n")
 
   loop {
-    invariant History.undo called
+    invariant take_turn returned :took_back
       or computer_turn.calls.size + your_turn.calls.size + turns_left(history.game)
         <= turns_left(old history.game)
 
     Console.print(picture.after_turn(history.game))
-
-    spec before = history.game
-    reply = take_turn(edit history, edit input)
-    if reply is :quit { return }
-
-    if reply is :moved {
-      proof turn_makes_progress(before, history.game)
-    }
+    if take_turn(edit history, edit input) is :quit { return }
   }
 }
 
-// Whether this is the game as the latest turn left it, or as it was dealt if there's been none.
-spec fn is_as_left(history: History, dealt: History) -> Bool {
+// Whether this is the game as the latest turn left it, or as play began if there's been none.
+spec fn is_as_left(history: History, start: History) -> Bool {
   if take_turn called {
     last take_turn(left, _) returned _ and identical(history, left)
   } else {
-    identical(history, dealt)
+    identical(history, start)
   }
 }
 
@@ -109,6 +102,17 @@ fn take_turn(edit history: History, edit input: io.Reader) -> Reply {
       })
       or (any computer_turn(left) returned _ { result is :moved and identical(history, left) })
   }
+
+  // Each move brings the end nearer, whatever has been taken back.
+  claim if succeeds and result is :moved {
+    turns_left(history.game) < turns_left(old history.game)
+  } by {
+    turn_makes_progress(old history.game, history.game)
+  }
+
+  claim history.setup == old history.setup
+  claim fails == (io.Reader.read_line failed _)
+  claim computer_turn.calls.size + your_turn.calls.size <= 1
 
   if history.game.has_sailed() { return after_sailing(edit history, edit input) }
   if history.game.mover is :you { return your_turn(edit history, edit input) }
@@ -200,7 +204,21 @@ spec fn Stage.suits(self, game: Game) -> Bool {
 fn ask(edit history: History, stage: Stage, edit input: io.Reader) -> Reply {
   proved require stage.suits(history.game)
 
+  // Nothing changes but by the one command that moves or undoes.
   claim before obey(now, _, _) { identical(now, old history) }
+  claim if fails { identical(history, old history) }
+  claim if succeeds {
+    match result {
+      :moved => any obey(left, _, _) returned :moved { identical(history, left) }
+      :took_back => history.undoes(old history)
+      :quit => identical(history, old history)
+      :ask_again => false
+    }
+  }
+
+  claim if succeeds and result is :moved {
+    stage is :loading and any move: Move { history.follows(old history, move) }
+  }
 
   // What's obeyed is the line that you typed. Another is read only if that one changed nothing and
   // didn't quit, and you leave only by the command or at the end of the input.
@@ -247,6 +265,10 @@ fn obey(edit history: History, stage: Stage, line: Str) -> Reply {
       some(:quit) => result is :quit
       else => result is :ask_again
     }
+  }
+
+  claim if succeeds and result is :moved {
+    any move: Move { history.follows(old history, move) }
   }
 
   // A mistake or a question costs you nothing.
