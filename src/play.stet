@@ -81,12 +81,6 @@ spec fn turns_left(game: Game) -> Int {
   2 * (game.line(:you).size + game.line(:computer).size) + Int(game.line(game.mover).is_empty())
 }
 
-proof fn turn_makes_progress(before: Game, after: Game) {
-  require not before.is_over(), any move: Move { after.follows(before, move) }
-
-  claim turns_left(after) < turns_left(before)
-}
-
 fn take_turn(edit history: History, edit input: io.Reader) -> Reply {
   claim before words.sailing(final) { identical(final, old history.game) }
   claim if succeeds { (words.sailing called) == (old history.game).is_over() }
@@ -104,11 +98,7 @@ fn take_turn(edit history: History, edit input: io.Reader) -> Reply {
   }
 
   // Each move brings the end nearer, whatever has been taken back.
-  claim if succeeds and result is :moved {
-    turns_left(history.game) < turns_left(old history.game)
-  } by {
-    turn_makes_progress(old history.game, history.game)
-  }
+  claim if succeeds and result is :moved { turns_left(history.game) < turns_left(old history.game) }
 
   claim history.setup == old history.setup
   claim fails == (io.Reader.read_line failed _)
