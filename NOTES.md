@@ -48,11 +48,14 @@ None.
 - A name is put in lower case for `--load` as it is for `save`. It may start with a hyphen, so
   whatever follows `--load` is taken as the name.
 - `--load` with a bad name, `--seed`, `--second` or `--level`, even `--level normal`, is a bad option.
-- A save that fails leaves any older file whole, and play goes on.
+- A save that fails leaves any older file whole, and play goes on. If the disk fails only at the last
+  sync, you're told "Couldn't save", though the new file may already have replaced the old, whole.
+- A NAME.ferry that's a folder, a pipe or a link out of the working folder can't be saved or loaded.
 - A refused file exits with 1 and prints nothing on standard output. Standard error has the file,
   the reason and the first bad line, counting blank ones. A file that ends within its heading has no
   bad line.
 - In a file, case, spacing, CR LF, blank lines and a byte-order mark don't matter.
 - Every turn so far is shown before the computer thinks, even if the output is a pipe or a file.
-- A line of input has no longest length. It takes up to about eleven times its size in memory.
+- A line of input or a file has no longest length. It takes up to about eleven times its size in
+  memory.
 - Hard has no limit on its thinking.

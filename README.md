@@ -6,6 +6,7 @@ drive to its space, so a well-parked van can seal off a whole lane.
     stet build
     tmp/main                                    # a new queue each time
     tmp/main --seed 7 --level hard --second     # a set queue, and the computer starts
+    tmp/main --load monday                      # go on with monday.ferry
     printf 'trailer\ntrailer B1\nquit\n' | tmp/main --seed 7
 
 The levels are easy, normal and hard, which look 1, 3 and 6 turns ahead. Hard can think for a few
@@ -16,7 +17,12 @@ seconds.
 | `bus C1` | park a bus with its nose at C1 |
 | `bus` | see where a bus can park |
 | `pass` | turn away the first vehicle in your line |
+| `undo` | take back your latest chosen move, and every turn after it |
+| `moves` | print the record of the game |
+| `save monday` | write that record to monday.ferry in the working folder |
 | `hint`, `help`, `quit` | get a suggestion, read the rules, or leave |
+
+After the ferry sails, `undo`, `moves`, `save`, `help` and `quit` still work.
 
 Here your van has sealed off A1 to A4. `###` is yours, and `:::` is the computer's.
 
@@ -58,6 +64,22 @@ A move is a *sure win* if, whatever the computer does, you can have the ferry sa
 winner within three turns: this one, the computer's and your next. A pass counts as a turn, forced
 or not. If you have a sure win, the hint is one, even if that means a pass.
 
+## Saved games and puzzles
+
+A name is 1 to 32 ASCII letters, digits or hyphens, and is put in lower case. Saving replaces any
+older file of that name. A file has three lines of heading, and then every turn, even a forced pass:
+
+    seed 12
+    level normal
+    first you
+    you van C1
+    computer trailer D2
+    you pass
+
+To set a puzzle, write one by hand. The computer's turns may be any legal ones, and case, spacing and
+blank lines don't matter. A file that's malformed or breaks a rule is refused, with its first bad
+line.
+
 ## What's proved
 
 These hold for every game, against the rules as src/rules.stet states them and the numbers in
@@ -87,21 +109,37 @@ src/ferry.stet.
 
 **The turns**
 - The seed, the starter and the level that were read from the options are the ones that are played.
+  With `--load`, it's the game that was read from the file.
 - Each turn starts from the game that the last one left, and nothing changes it in between.
-- Each line that you type is obeyed as the command that it's read as. You move exactly when it's a
-  pass or an allowed placement, and it's that move that's made. After a refusal, a mistake or a
-  question, it's still your turn. A pass is made for you only when you have no placement.
+- Each line that you type is obeyed as the command that it's read as. You move exactly when it's an
+  allowed placement or a pass before sailing, and it's that move that's made. A refusal, a mistake,
+  a question or a save changes nothing. A pass is made for you only when you have no placement.
 - The computer chooses only legal placements, makes the move that it chose, and never passes while
   it has a placement.
 - A hint is a move that you may make. It's a pass exactly when a pass is a sure win and no placement
   is, and otherwise it's the normal level's choice.
 - Turns go on until you quit, the input ends or can't be read, or nothing in either line has a
-  space, and only the last gives a result. A game can't have endless turns.
+  space, and only the last gives a result. Then only an undo can change the game. A game can't have
+  endless turns, unless you keep taking moves back.
 - The output is flushed before each search.
 - Listing the placements, parking, passing and the check for sailing always end, and never panic.
   The computer's search and a hint's always end.
 
-The compiler also checks that dealing and playing use no clock and no random numbers but the seed's.
+**Undoing, saving and loading**
+- Every game, whether it's played, undone or loaded from any file at all, was reached from its
+  seed's deal by legal turns, in order and before sailing.
+- An undo works exactly when you've had a turn with a placement. It gives the very deck and lines,
+  and so the fares, from before the latest such turn, and keeps just the turns before it.
+- Two games with the same heading and moves are the same in every way, as is all that undo can reach
+  in them. That the text of a record reads back as its heading and moves is only tested.
+- A turn that's been read from a file is accepted exactly when it could have been played, and it's
+  that turn that's made.
+- Nothing is saved but the game as it stands, when you ask.
+- A refused file gives exit code 1, and none of the game is printed.
+
+The compiler also checks that dealing and playing use no clock and no random numbers but the seed's,
+and that the computer doesn't think while a file is read. The runtime allows the program only the
+.ferry files in the working folder.
 
 ## What's only tested
 
@@ -115,6 +153,11 @@ The compiler also checks that dealing and playing use no clock and no random num
   the end of random games, the hint is compared with a trial of every move.
 - That the game is started, and has each turn and its result printed. Whole games are checked for
   that.
+- Writing and reading a record. Random games are read back after every turn, and so is every line
+  that a turn can have. One game is saved at each prompt, loaded, and played on. Names, malformed
+  files and the line that's blamed are tested by examples.
+- That a save leaves the old file or the new one, whole, through a full or failing disk, a kill, a
+  power loss or another save.
 - That seeds give different queues, and that a seed repeats its game.
 - How well the computer plays, and so what a level is worth. Its quick copy of the deck is compared
   with the proved one, and its search with plain minimax, up to four turns deep. In set positions,
@@ -123,5 +166,6 @@ The compiler also checks that dealing and playing use no clock and no random num
 
 ## What's checked as it runs
 
-The computer's search, reading and printing aren't proved free of panics. Their indexes and
-arithmetic are checked as they run. Nothing limits how long the search takes.
+The computer's search, undoing, reading and printing aren't proved free of panics, and nor is keeping
+the record. Their indexes and arithmetic are checked as they run. Nothing limits how long the search
+takes.
