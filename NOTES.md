@@ -1,7 +1,9 @@
 # Notes
 
 ## Open questions about the spec
-None.
+- How should a record show a swap? The ticket doesn't say, but rule 11 needs it to. For now, `moves`
+  and `save` add a fourth line of heading, `sides swapped`, after an odd number of swaps. Every other
+  record is as it was.
 
 ## Rules that must always hold
 1. No two vehicles ever share a square.
@@ -18,6 +20,9 @@ None.
     stopped.
 12. No file can give me a game that the rules couldn't have reached.
 13. The program touches no files outside the working folder.
+14. After a swap, each of us has exactly the line, in the same order, that the other began the last
+    game with, and the other one starts.
+15. Two swaps bring back the opening that I had before them, whatever was played in between.
 
 ## Other rules that a player would notice
 - A parked vehicle has to touch the bow or another vehicle. Without that, searching players plug the
@@ -43,8 +48,9 @@ None.
   output with 101.
 - `undo` takes back your latest chosen move and every turn after it. A pass is chosen only if you
   had a placement, in a loaded game too. The computer chooses its later replies afresh.
-- After sailing, only `undo`, `moves`, `save`, `help` and `quit` are obeyed. Any other line, even a
-  blank one, gets "The ferry has sailed."
+- `swap` in a loaded game goes back to the file's deal, and not to the position that was loaded.
+- After sailing, only `undo`, `swap`, `moves`, `save`, `help` and `quit` are obeyed. Any other line,
+  even a blank one, gets "The ferry has sailed."
 - A name is put in lower case for `--load` as it is for `save`. It may start with a hyphen, so
   whatever follows `--load` is taken as the name.
 - `--load` with a bad name, `--seed`, `--second` or `--level`, even `--level normal`, is a bad option.
