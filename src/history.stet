@@ -4,7 +4,17 @@ import ./ferry { Deckhand, Kind, Space }
 import ./game { Game, Move, Placement, deal }
 
 // All that's settled before the first turn.
-pub data Setup { seed: u64, level: Level, first: Deckhand }
+pub data Setup {
+  seed: u64,
+  level: Level,
+  first: Deckhand,           // who starts this game, swapped or not
+  is_swapped: Bool = false,  // whether each has the line that the seed deals to the other
+}
+
+fn Setup.opening(self) -> Game {
+  dealt = deal(@seed, @first)
+  if @is_swapped { Game(dealt.line(:computer), dealt.line(:you), @first) } else { dealt }
+}
 
 pub data Turn { before: Game, move: Move }
 
@@ -13,8 +23,8 @@ pub type History {
   pub readonly turns: List<Turn> = [],
   pub readonly game: Game,
 }
-  // The game was reached from the seed's deal, by permitted moves that were made before sailing.
-  claim identical(position(@turns, @game, 0), deal(@setup.seed, @setup.first))
+  // The game was reached from its opening, by permitted moves that were made before sailing.
+  claim identical(position(@turns, @game, 0), @setup.opening())
   claim every at, turn in @turns { turn.leads_to(position(@turns, @game, at + 1)) }
 
 // The game as it was after this many turns.
@@ -29,7 +39,7 @@ spec fn Turn.leads_to(self, next: Game) -> Bool {
 pub fn History.new(setup: Setup) -> History {
   claim result.setup == setup and result.turns.is_empty()
 
-  History { setup, game: deal(setup.seed, setup.first) }
+  History { setup, game: setup.opening() }
 }
 
 // Whether this is `before` with this move made and recorded, and nothing else has happened.
@@ -98,6 +108,11 @@ fn Turn.is_chosen(self) -> Bool {
   claim result == have_a_choice(@before)
 
   @before.mover is :you and not @before.placements().is_empty()
+}
+
+// Ends this game, and starts its deal again from the other side.
+pub fn History.swap(edit self) {
+  self = History(Setup { ..@setup, first: @setup.first.rival(), is_swapped: not @setup.is_swapped })
 }
 
 // A record leaves nothing out: the setup and the moves settle the game, and all that undo can

@@ -28,3 +28,20 @@ test "undoing goes back through each time that you were asked for a move, and no
   expect history.undo() is none
   expect history == stages[Int(history.setup.first is :computer)]
 }
+
+test "a swap at any turn trades the opening lines and the start, and another trades them back" {
+  stages = random_histories(each(0..6), is_swapped: each(false, true))
+  began = stages[0].game
+  for stage in stages {
+    var history = copy stage
+    history.swap()
+    expect history.game == Game(began.line(:computer), began.line(:you), began.mover.rival())
+    expect history.setup.level == stage.setup.level
+    expect history.undo() is none
+
+    Placement { kind, space } = history.game.placements()[0]
+    history.park(kind, space)
+    history.swap()
+    expect history == stages[0]
+  }
+}

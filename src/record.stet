@@ -1,4 +1,4 @@
-// A game as text: three lines of heading, and then a line for each turn.
+// A game as text: three lines of heading, a fourth if it's swapped, and then a line for each turn.
 import ./commands
 import ./computer { Level }
 import ./deck { Obstacle }
@@ -19,8 +19,9 @@ pub fn Fault.text(self) -> Text {
 }
 
 pub fn text(history: History) -> Text {
-  Setup { seed, level, first } = history.setup
+  Setup { seed, level, first, is_swapped } = history.setup
   var lines = "seed {seed}\nlevel {level.name}\nfirst {first.name}\n"
+  if is_swapped { lines.add("sides swapped\n") }
   for turn in history.turns {
     lines.add("{turn.before.mover.name} {words.command(turn.move)}\n")
   }
@@ -51,7 +52,7 @@ fn parse_heading(edit lines: Lines) -> Setup {
     else fail lines.fault("Expected `level easy`, `level normal` or `level hard`.")
   first = lines.value_of("first", word => Deckhand.from_name(word))
     else fail lines.fault("Expected `first you` or `first computer`.")
-  Setup { seed, level, first }
+  Setup { seed, level, first, is_swapped: lines.accept("sides", "swapped") }
 }
 
 fn parse_turn(line: Str) -> (Deckhand, Move)? {
@@ -118,6 +119,14 @@ fn Lines.value_of<T: Plain>(edit self, key: Str, parse_word: fn(Str) -> T?) -> T
   line = try @next()
   [first, word] = line.words().list() else return none
   if first == key { parse_word(word) } else { none }
+}
+
+// Reads the next line only if it's this key and this word.
+fn Lines.accept(edit self, key: Str, word: Str) -> Bool {
+  var ahead = self
+  is_match = ahead.value_of(key, found => found == word) == true
+  if is_match { self = ahead }
+  is_match
 }
 
 fn Lines.fault(self, reason: Str) -> Fault {

@@ -6,11 +6,13 @@ const heading = "seed 12\nlevel normal\nfirst you\n"
 test "a game reads back exactly as it was, at every turn" {
   set_time_limit(120s)
 
-  for history in random_histories(each(0..12)) { expect parse(text(history)) == history }
+  for history in random_histories(each(0..12), is_swapped: each(false, true)) {
+    expect parse(text(history)) == history
+  }
 }
 
-test "every heading reads back" (seed: u64, level: Level, first: Deckhand) {
-  history = History(Setup { seed: each(seed, u64.max_value()), level, first })
+test "every heading reads back" (seed: u64, level: Level, first: Deckhand, is_swapped: Bool) {
+  history = History(Setup { seed: each(seed, u64.max_value()), level, first, is_swapped })
   expect parse(text(history)) == history
 }
 
@@ -33,6 +35,7 @@ test "every turn reads back" {
 test "case, spacing, line ends, blank lines and a byte-order mark don't matter" {
   loose = "\u{feff}\n Seed\t12 \r\n  level   NORMAL\r\nfirst you\r\n \t\r\n\tyou\ttrl c1\r\nComputer car D1"
   expect text(parse(loose)) == "{heading}you trailer C1\ncomputer car D1\n"
+  expect text(parse("{heading}\r\n Sides\tSWAPPED \r\n")) == "{heading}sides swapped\n"
 }
 
 fn fault_in(written: Str) -> Fault {
@@ -56,6 +59,27 @@ test "the heading has to be whole, first and in order" {
   fault = fault_in(written)
   expect fault.line_number == if line_number == 0 { none } else { Size.of(line_number) }
   expect fault.reason.starts_with("Expected `{expected}")
+}
+
+test "a swap is noted only once, in full, and at the end of the heading" {
+  (rest, line_number) = each(
+    ("sides", 4),
+    ("sides same", 4),
+    ("sides swapped twice", 4),
+    ("you swap", 4),
+    ("\nsides swapped\n\nsides swapped", 7),
+    ("you van C1\nsides swapped", 5),
+  )
+  expect fault_in("{heading}{rest}\n").text()
+    == "line {line_number}: Expected a turn, such as `you van C1` or `computer pass`."
+}
+
+test "a swapped game's turns are checked against the swapped lines" {
+  // This seed deals the computer three cars first, and you a van.
+  dealt = "seed 1750\nlevel normal\nfirst you\n"
+  expect parse("{dealt}you van C1").game.fares(:you) == 40
+  expect fault_in("{dealt}sides swapped\nyou van C1")
+    == Fault { line_number: 5, reason: "There's no van in the front 3 of your line." }
 }
 
 test "a line that's nearly a turn is refused" {

@@ -33,10 +33,10 @@ pub fn random_game(seed: Size) -> List<Game> {
 }
 
 // A random game's history at the deal and after each turn. You often pass by choice.
-pub fn random_histories(seed: Size) -> List<History> {
+pub fn random_histories(seed: Size, is_swapped: Bool = false) -> List<History> {
   var rng = random.new(seed)
-  var history =
-    History(Setup { seed: u64(seed), level: Level.all[seed % 3], first: Deckhand.all[seed % 2] })
+  (level, first) = (Level.all[seed % 3], Deckhand.all[seed % 2])
+  var history = History(Setup { seed: u64(seed), level, first, is_swapped })
   var stages: List<History> = [history]
   while not history.game.has_sailed() {
     wants_to_pass = history.game.mover is :you and rng.below(5) == 0
