@@ -7,6 +7,7 @@ pub type Command =
   | show_spaces(Kind)
   | pass
   | undo
+  | swap
   | save(saves.Name?)  // none if the name is bad or missing
   | moves
   | hint
@@ -18,6 +19,7 @@ pub fn parse(line: Str) -> Command? {
   match lower.words().list() {
     ["pass"] => :pass
     ["undo"] => :undo
+    ["swap"] => :swap
     ["save", name] => :save(saves.parse_name(name))
     ["save", ..] => :save(none)
     ["moves"] => :moves
@@ -31,7 +33,7 @@ pub fn parse(line: Str) -> Command? {
 }
 
 pub fn Command.works_after_sailing(self) -> Bool {
-  self is :undo | :save(_) | :moves | :help | :quit
+  self is :undo | :swap | :save(_) | :moves | :help | :quit
 }
 
 // The picture has room for only three letters, so a trailer answers to those too.

@@ -110,8 +110,24 @@ fn Turn.is_chosen(self) -> Bool {
   @before.mover is :you and not @before.placements().is_empty()
 }
 
+// Whether this is the start of a game in which each has the line that the other began `last` with,
+// and the other one starts.
+pub spec fn History.swaps(self, last: History) -> Bool {
+  began = position(last.turns, last.game, 0)
+  @game.line(:you) == began.line(:computer)
+    and @game.line(:computer) == began.line(:you)
+    and @game.mover != began.mover
+    and @game.deck.parked.is_empty()
+    and @turns.is_empty()
+    and @setup.seed == last.setup.seed
+    and @setup.level == last.setup.level
+    and @setup.is_swapped != last.setup.is_swapped
+}
+
 // Ends this game, and starts its deal again from the other side.
 pub fn History.swap(edit self) {
+  claim @swaps(old self)
+
   self = History(Setup { ..@setup, first: @setup.first.rival(), is_swapped: not @setup.is_swapped })
 }
 

@@ -7,7 +7,7 @@ import ./game { Move }
 import ./picture
 import ./words
 
-const sailed_prompt = "Undo, save or quit?\n"
+const sailed_prompt = "Undo, swap, save or quit?\n"
 
 fn with_machine(scene: fn()) { scenarios.run(main, autostart: false, scene) }
 
@@ -344,7 +344,8 @@ test "quitting, or the end of the input, leaves without a result" with scenarios
 }
 
 test "a line that's nearly a command neither moves nor quits" with scenarios {
-  line = each("q", "-", "quit now", "pass car", "trailer B1 and then some more")
+  line =
+    each("q", "-", "quit now", "pass car", "swap now", "swapp", "trailer B1 and then some more")
   with_machine(() => {
     output = transcript("--seed 7", "{line}\ncar A1\n")
     expect output.count("Type one of these") == 1
@@ -439,8 +440,8 @@ test "after sailing, quitting prints nothing, and other lines are turned down" w
   with_machine(() => {
     ending = transcript("--seed 12", losing_seed_12)
     expect transcript("--seed 12", "{losing_seed_12}QUIT\nundo\n") == ending
-    expect transcript("--seed 12", "{losing_seed_12}\ncar\ncar A4\nboat\nundo 2\n")
-      == ending + "The ferry has sailed.\n{sailed_prompt}".repeat(5)
+    expect transcript("--seed 12", "{losing_seed_12}\ncar\ncar A4\nboat\nundo 2\nswap sides\n")
+      == ending + "The ferry has sailed.\n{sailed_prompt}".repeat(6)
   })
 }
 
@@ -606,6 +607,16 @@ test "a refused file is named on standard error, with its first bad line and why
   })
 }
 
+// Saves after `stop` of these lines, and compares the rest of the game with the loaded one's.
+fn check_saved_midway(arguments: Str, lines: [Str], stop: Int) {
+  (earlier, later) = (lines[..stop].join("\n"), lines[stop..].join("\nmoves\n"))
+  with_machine(() => {
+    unbroken = transcript(arguments, "{earlier}\nsave x\nhelp\n{later}")
+    (_, some(rest)) = unbroken.cut_text(words.help()) else panic("there's no help")
+    expect transcript("--load x", "help\n{later}").cut_text(words.help()).1 == rest
+  })
+}
+
 test "a game that's saved at any prompt plays on and undoes as if you'd never stopped"
     with scenarios {
   set_time_limit(120s)
@@ -614,11 +625,96 @@ test "a game that's saved at any prompt plays on and undoes as if you'd never st
   lines = (
     "van C1\ncar A1\nvan D6\ncar F1\ncar B1\ntrailer B3\ncar C12\nundo\npass\n" + "undo\n".repeat(8)
   ).lines()
-  stop = each(0..lines.size)
-  (earlier, later) = (lines[..stop].join("\n"), lines[stop..].join("\nmoves\n"))
+  check_saved_midway("--seed 170 --level easy", lines, each(0..lines.size))
+}
+
+test "a game that's saved between swaps plays on, undoes and swaps as if you'd never stopped"
+    with scenarios {
+  lines = "trailer C1\nswap\npass\nundo\nundo\nswap\ntrailer C1\nswap".lines()
+  check_saved_midway("--seed 20365 --level easy", lines, each(0..lines.size))
+}
+
+test "the welcome, the help and the answer to a mistake all list swap" with scenarios {
   with_machine(() => {
-    unbroken = transcript("--seed 170 --level easy", "{earlier}\nsave x\nhelp\n{later}")
-    (_, some(rest)) = unbroken.cut_text(words.help()) else panic("there's no help")
-    expect transcript("--load x", "help\n{later}").cut_text(words.help()).1 == rest
+    listed = "undo     take back your last move\nswap     start again from the computer's side\n"
+    for answer in answers("--seed 31228", "help\nswap now\n")[..3] {
+      expect answer.contains(listed)
+    }
+  })
+}
+
+const swap_notice = "\nYou swap sides and start again.\n"
+
+// What a swap prints when it gives you the line that this seed deals to the computer.
+fn other_side(seed: u64) -> Text {
+  dealt = game.deal(seed, :you)
+  "{swap_notice}{picture.after_turn(game.Game(dealt.line(:computer), dealt.line(:you), :you))}\n"
+}
+
+test "a swap before your first move lets the computer start with your line" with scenarios {
+  with_machine(() => {
+    said = answers("--seed 1750", "swap\nundo\ncar D1\nmoves\nquit\n")
+    expect said[1].starts_with("{other_side(1750)}\nThe computer parks a trailer at B1")
+    expect said[2] == "There's nothing to take back.\n"
+    expect said[4]
+      == "seed 1750\nlevel normal\nfirst computer\nsides swapped\n"
+        + "computer trailer B1\nyou car D1\ncomputer van F1\n"
+  })
+}
+
+test "if you went second you start after a swap, and undo stops there" with scenarios {
+  with_machine(() => {
+    said = answers(
+      "--seed 1891 --level easy --second",
+      "trailer D1\ncar E1\n SWAP \nundo\nhint\nbus B1\nundo\nundo\n",
+    )
+    expect said[3] == other_side(1891)
+    expect said[4] == "There's nothing to take back.\n" and said[8] == said[4]
+    expect said[5] == "Try: bus B1\n"
+    expect said[7] == "\nYou take back bus B1.\n{last_picture(said[3])}"
+  })
+}
+
+test "after sailing and a swap, the computer wins with the moves that you won with" with scenarios {
+  winning = "trailer B1\nbus C5\nbus D7\nvan C10\nvan D11\ntrailer B9\n"
+  losing = "bus D1\ncar F1\nbus E1\nvan B6\ncar C13\ntrailer E9\n"
+  with_machine(() => {
+    output = transcript("--seed 18814", "{winning}swap\n{losing}quit\n")
+    [outward, back, ""] =
+      output.split_text(sailed_prompt).list() else panic("the ferry didn't sail twice")
+    expect outward.ends_with("\nYou win!\n")
+    expect back.starts_with(other_side(18814)) and back.ends_with("\nThe computer wins.\n")
+    for move in winning.lines() {
+      expect back.contains("The computer parks a {move.replace(" ", " at ")} for")
+    }
+  })
+}
+
+test "a second swap brings back the first game's opening, and its record" with scenarios {
+  with_machine(() => {
+    said = answers(
+      "--seed 20365 --level easy",
+      "trailer C1\nswap\npass\nswap\nundo\nmoves\ntrailer C1\nquit\n",
+    )
+    expect said[4] == "{swap_notice}{last_picture(said[0])}"
+    expect said[5] == "There's nothing to take back.\n"
+    expect said[6] == "seed 20365\nlevel easy\nfirst you\n"
+    expect said[7] == said[1]
+  })
+}
+
+test "a swap in a loaded game goes back to its deal, at its level" with scenarios {
+  with_machine(() => {
+    write_file(
+      "monday.ferry",
+      "seed 27869\nlevel easy\nfirst you\n"
+        + "you trailer B1\ncomputer trailer D1\nyou bus C1\ncomputer trailer D6\n",
+    )
+    said = answers("--load monday", "swap\nundo\ntrailer D1\nmoves\nquit\n")
+    expect said[1].starts_with(other_side(27869))
+    expect said[2] == "There's nothing to take back.\n"
+    expect said[4]
+      == "seed 27869\nlevel easy\nfirst computer\nsides swapped\n"
+        + "computer trailer B1\nyou trailer D1\ncomputer bus F1\n"
   })
 }

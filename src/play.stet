@@ -1,4 +1,4 @@
-// Plays one game over standard input and output, in whole lines.
+// Plays one deal, from either side, over standard input and output, in whole lines.
 import io
 import ./commands
 import ./computer
@@ -12,11 +12,11 @@ import ./record
 import ./saves
 import ./words
 
-type Reply = moved | took_back | ask_again | quit
+type Reply = moved | took_back | swapped | ask_again | quit
 
 table Stage | prompt: Str {
   loading   | "Your move?"
-  sailed    | "Undo, save or quit?"
+  sailed    | "Undo, swap, save or quit?"
 }
 
 // It has no clock and no random numbers, so the same deal, level and input give the same game.
@@ -190,7 +190,8 @@ spec fn Stage.suits(self, game: Game) -> Bool {
   if self is :sailed { game.is_over() } else { game.mover is :you and not game.is_stuck() }
 }
 
-// Asks until you've moved, taken a move back or quit. The end of the input counts as quitting.
+// Asks until you've moved, taken a move back, swapped or quit. The end of the input counts as
+// quitting.
 fn ask(edit history: History, stage: Stage, edit input: io.Reader) -> Reply {
   proved require stage.suits(history.game)
 
@@ -201,6 +202,7 @@ fn ask(edit history: History, stage: Stage, edit input: io.Reader) -> Reply {
     match result {
       :moved => any obey(left, _, _) returned :moved { identical(history, left) }
       :took_back => history.undoes(old history)
+      :swapped => history.swaps(old history)
       :quit => identical(history, old history)
       :ask_again => false
     }
@@ -287,6 +289,11 @@ fn obey(edit history: History, stage: Stage, line: Str) -> Reply {
       return :moved
     }
     :undo => return undo(edit history)
+    :swap => {
+      history.swap()
+      Console.print("\nYou swap sides and start again.")
+      return :swapped
+    }
     :quit => return :quit
     :show_spaces(kind) => show_spaces(history.game, kind)
     :hint => show_hint(history.game)

@@ -10,6 +10,7 @@ pub const commands = """
   bus      show where your bus can park
   pass     turn away the first vehicle in your line
   undo     take back your last move
+  swap     start again from the computer's side
   save x   save the game, to go on later with --load x
   moves, hint, help, quit
   """

@@ -232,10 +232,11 @@ test "a space with no drive is blamed on the tilt or the steering, whichever kee
   expect reasons.size == 4
 }
 
-test "the list of commands ends with undo, save and moves" {
+test "the list of commands ends with undo, swap, save and moves" {
   expect commands.ends_with("""
     pass     turn away the first vehicle in your line
     undo     take back your last move
+    swap     start again from the computer's side
     save x   save the game, to go on later with --load x
     moves, hint, help, quit
     """)

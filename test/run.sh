@@ -9,7 +9,7 @@ timeout 50 "$PROGRAM" --seed 18446744073709551615 --level hard < moves | tee gam
   while IFS= read -r line; do
     case $line in
       'Your move?') if [ -n "${hint:-}" ]; then echo "$hint"; hint=; else echo hint; fi ;;
-      'Undo, save or quit?') echo quit ;;
+      'Undo, swap, save or quit?') echo quit ;;
       'Try: '*) hint=${line#Try: } ;;
     esac
   done > moves
