@@ -12,6 +12,14 @@ pub data Setup {
 }
 
 fn Setup.opening(self) -> Game {
+  claim if not @is_swapped { identical(result, deal(@seed, @first)) }
+
+  // From either side, the deck is empty and nobody gains or loses a vehicle.
+  claim result.mover == @first and result.deck.parked.is_empty()
+  claim every hand: Deckhand {
+    is_permutation(result.line(hand), deal(@seed, @first).line(hand))
+  }
+
   dealt = deal(@seed, @first)
   if @is_swapped { Game(dealt.line(:computer), dealt.line(:you), @first) } else { dealt }
 }
@@ -129,6 +137,19 @@ pub fn History.swap(edit self) {
   claim @swaps(old self)
 
   self = History(Setup { ..@setup, first: @setup.first.rival(), is_swapped: not @setup.is_swapped })
+}
+
+// `left` is the swapped game after any moves and undos, since those keep its setup.
+pub proof fn two_swaps_restore_the_opening(
+  original: History,
+  once: History,
+  left: History,
+  twice: History,
+) {
+  require once.swaps(original), left.setup == once.setup, twice.swaps(left)
+
+  claim twice.setup == original.setup
+  claim identical(twice.game, position(original.turns, original.game, 0))
 }
 
 // A record leaves nothing out: the setup and the moves settle the game, and all that undo can

@@ -30,6 +30,7 @@ fn main() -> u8 {
         }
       } else {
         history.turns.is_empty()
+          and not history.setup.is_swapped
           and (history.setup.first is :computer) == options.second
           and (options.seed is none or options.seed == history.setup.seed)
           and history.setup.level == (options.level else :normal)

@@ -24,8 +24,14 @@ pub fn run(take history: History) uses Console, Stdout, Stdin, files {
   // `files.read` is for input that's redirected from a file.
   claim never uses files except [files.read, saves.save]
 
-  // The computer plays at the level that was asked for.
-  claim before computer_turn(now) { now.setup == old history.setup }
+  // The computer plays the deal and the level that were asked for, and only a swap changes sides.
+  claim before computer_turn(now) {
+    now.setup.seed == old history.setup.seed and now.setup.level == old history.setup.level
+  }
+
+  claim before computer_turn(now) {
+    take_turn returned :swapped or now.setup == old history.setup
+  }
 
   // Turns go on until the ferry sails, there's a result only if it sails, and only you end the
   // game.
@@ -41,9 +47,9 @@ pub fn run(take history: History) uses Console, Stdout, Stdin, files {
   claim before take_turn(now, _) { is_as_left(now, old history) }
   claim never uses words.sailing except [take_turn]
 
-  // Passing can't go on forever, unless you take moves back.
-  claim take_turn returned :took_back or computer_turn.calls.size <= turns_left(old history.game)
-  claim take_turn returned :took_back or your_turn.calls.size <= turns_left(old history.game)
+  // Passing can't go on forever, unless you take moves back or swap.
+  claim has_gone_back() or computer_turn.calls.size <= turns_left(old history.game)
+  claim has_gone_back() or your_turn.calls.size <= turns_left(old history.game)
 
   // Nothing that has been printed is held back while the computer thinks.
   claim before computer.choose(_, _) {
@@ -58,7 +64,8 @@ pub fn run(take history: History) uses Console, Stdout, Stdin, files {
   Console.print("{words.welcome()}\n")
 
   loop {
-    invariant take_turn returned :took_back
+    invariant take_turn returned :swapped or history.setup == old history.setup
+    invariant has_gone_back()
       or computer_turn.calls.size + your_turn.calls.size + turns_left(history.game)
         <= turns_left(old history.game)
 
@@ -75,6 +82,8 @@ spec fn is_as_left(history: History, start: History) -> Bool {
     identical(history, start)
   }
 }
+
+spec fn has_gone_back() -> Bool { take_turn returned :took_back or take_turn returned :swapped }
 
 // At most this many turns are left, since a turn shortens the mover's line, or else the next does.
 spec fn turns_left(game: Game) -> Int {
@@ -100,7 +109,12 @@ fn take_turn(edit history: History, edit input: io.Reader) -> Reply {
   // Each move brings the end nearer, whatever has been taken back.
   claim if succeeds and result is :moved { turns_left(history.game) < turns_left(old history.game) }
 
-  claim history.setup == old history.setup
+  claim if succeeds and result is :swapped {
+    history.swaps(old history)
+  } else {
+    history.setup == old history.setup
+  }
+
   claim fails == (io.Reader.read_line failed _)
   claim computer_turn.calls.size + your_turn.calls.size <= 1
 
@@ -138,7 +152,7 @@ fn your_turn(edit history: History, edit input: io.Reader) -> Reply {
   proved require history.game.mover is :you and not history.game.is_over()
 
   // A pass is made for you only if you have nothing that can park. Otherwise nothing changes but by
-  // the one command that moves or undoes.
+  // the one command that moves, undoes or swaps.
   claim before obey(now, _, _) { identical(now, old history) }
   claim if succeeds {
     if (old history.game).is_stuck() {
@@ -147,6 +161,8 @@ fn your_turn(edit history: History, edit input: io.Reader) -> Reply {
       any obey(left, _, _) returned :moved { identical(history, left) }
     } else if result is :took_back {
       history.undoes(old history)
+    } else if result is :swapped {
+      history.swaps(old history)
     } else {
       result is :quit and identical(history, old history)
     }
@@ -171,10 +187,12 @@ fn your_turn(edit history: History, edit input: io.Reader) -> Reply {
 fn after_sailing(edit history: History, edit input: io.Reader) -> Reply {
   proved require history.game.is_over()
 
-  // Only an undo can change a game that has sailed.
+  // Only an undo or a swap can change a game that has sailed.
   claim if succeeds {
     if result is :took_back {
       history.undoes(old history)
+    } else if result is :swapped {
+      history.swaps(old history)
     } else {
       result is :quit and identical(history, old history)
     }
@@ -195,7 +213,7 @@ spec fn Stage.suits(self, game: Game) -> Bool {
 fn ask(edit history: History, stage: Stage, edit input: io.Reader) -> Reply {
   proved require stage.suits(history.game)
 
-  // Nothing changes but by the one command that moves or undoes.
+  // Nothing changes but by the one command that moves, undoes or swaps.
   claim before obey(now, _, _) { identical(now, old history) }
   claim if fails { identical(history, old history) }
   claim if succeeds {
@@ -254,6 +272,7 @@ fn obey(edit history: History, stage: Stage, line: Str) -> Reply {
       } else {
         result is :ask_again
       }
+      some(:swap) => result is :swapped and history.swaps(old history)
       some(:quit) => result is :quit
       else => result is :ask_again
     }
