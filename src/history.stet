@@ -162,6 +162,7 @@ pub proof fn moves_settle_the_history(a: History, b: History) {
   prove every count in 0..=a.turns.size {
     identical(position(a.turns, a.game, count), position(b.turns, b.game, count))
   } by {
+    // By induction: the setup settles the opening, and each move settles the next position.
     moves_settle_a_position(a, b, count)
   }
 }
