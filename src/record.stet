@@ -37,6 +37,12 @@ pub fn parse(written: Str) -> History {
   var lines = Lines { rest: lower.trim_prefix("\u{feff}") }
   var history = History(parse_heading(edit lines))
   while lines.next() is some(line) {
+    is_fourth_line = history.turns.is_empty() and not history.setup.is_swapped
+    if is_fourth_line and says_sides_swapped(line) {
+      history = History(Setup { ..history.setup, is_swapped: true })
+      continue
+    }
+
     (mover, move) = parse_turn(line)
       else fail lines.fault("Expected a turn, such as `you van C1` or `computer pass`.")
     replay(edit history, mover, move) catch refused { fail lines.fault(refused.reason) }
@@ -52,7 +58,12 @@ fn parse_heading(edit lines: Lines) -> Setup {
     else fail lines.fault("Expected `level easy`, `level normal` or `level hard`.")
   first = lines.value_of("first", word => Deckhand.from_name(word))
     else fail lines.fault("Expected `first you` or `first computer`.")
-  Setup { seed, level, first, is_swapped: lines.accept("sides", "swapped") }
+  Setup { seed, level, first }
+}
+
+// It doesn't list the words, since a line can be of any length.
+fn says_sides_swapped(line: Str) -> Bool {
+  line.words().get(0) == "sides" and line.words().get(1) == "swapped" and line.words().count() == 2
 }
 
 fn parse_turn(line: Str) -> (Deckhand, Move)? {
@@ -119,14 +130,6 @@ fn Lines.value_of<T: Plain>(edit self, key: Str, parse_word: fn(Str) -> T?) -> T
   line = try @next()
   [first, word] = line.words().list() else return none
   if first == key { parse_word(word) } else { none }
-}
-
-// Reads the next line only if it's this key and this word.
-fn Lines.accept(edit self, key: Str, word: Str) -> Bool {
-  var ahead = self
-  is_match = ahead.value_of(key, found => found == word) == true
-  if is_match { self = ahead }
-  is_match
 }
 
 fn Lines.fault(self, reason: Str) -> Fault {
