@@ -18,11 +18,15 @@ seconds.
 | `bus` | see where a bus can park |
 | `pass` | turn away the first vehicle in your line |
 | `undo` | take back your latest chosen move, and every turn after it |
+| `swap` | end this game, and start its deal again from the computer's side |
 | `moves` | print the record of the game |
 | `save monday` | write that record to monday.ferry in the working folder |
 | `hint`, `help`, `quit` | get a suggestion, read the rules, or leave |
 
-After the ferry sails, `undo`, `moves`, `save`, `help` and `quit` still work.
+After the ferry sails, `undo`, `swap`, `moves`, `save`, `help` and `quit` still work.
+
+After a swap, you and the computer each have the line that the other began with, and whoever went
+second starts. The level stays, and `undo` doesn't reach back into the game that you left.
 
 Here your van has sealed off A1 to A4. `###` is yours, and `:::` is the computer's.
 
@@ -76,6 +80,9 @@ older file of that name. A file has three lines of heading, and then every turn,
     computer trailer D2
     you pass
 
+If you have the line that the seed deals to the computer, as you do after one swap, the heading has a
+fourth line, `sides swapped`. Either way, `first` names whoever starts the game in that file.
+
 To set a puzzle, write one by hand. The computer's turns may be any legal ones, and case, spacing and
 blank lines don't matter. A file that's malformed or breaks a rule is refused, with its first bad
 line.
@@ -108,8 +115,8 @@ src/ferry.stet.
   result names that winner.
 
 **The turns**
-- The seed, the starter and the level that were read from the options are the ones that are played.
-  With `--load`, it's the game that was read from the file.
+- The seed, the starter and the level that were read from the options are the ones that play begins
+  with, and the lines aren't swapped. With `--load`, it's the game that was read from the file.
 - Each turn starts from the game that the last one left, and nothing changes it in between.
 - Each line that you type is obeyed as the command that it's read as. You move exactly when it's an
   allowed placement or a pass before sailing, and it's that move that's made. A refusal, a mistake,
@@ -119,15 +126,21 @@ src/ferry.stet.
 - A hint is a move that you may make. It's a pass exactly when a pass is a sure win and no placement
   is, and otherwise it's the normal level's choice.
 - Turns go on until you quit, the input ends or can't be read, or nothing in either line has a
-  space, and only the last gives a result. Then only an undo can change the game. A game can't have
-  endless turns, unless you keep taking moves back.
+  space, and only the last gives a result. Then only an undo or a swap can change the game. Turns
+  can't go on forever, unless you keep taking moves back or swapping.
 - The output is flushed before each search.
 - Listing the placements, parking, passing and the check for sailing always end, and never panic.
   The computer's search and a hint's always end.
 
+**Swapping**
+- A line that's read as `swap` always swaps, at either prompt. You and the computer then each have
+  exactly the line, in its order, that the other began the last game with, and the other one starts.
+  The deck is empty, there's no turn to undo, and the seed and the level stay.
+- Two swaps bring back the very opening from before them, whatever was played or undone in between.
+
 **Undoing, saving and loading**
 - Every game, whether it's played, undone or loaded from any file at all, was reached from its
-  seed's deal by legal turns, in order and before sailing.
+  seed's deal, swapped or not, by legal turns, in order and before sailing.
 - An undo works exactly when you've had a turn with a placement. It gives the very deck and lines,
   and so the fares, from before the latest such turn, and keeps just the turns before it.
 - Two games with the same heading and moves are the same in every way, as is all that undo can reach
@@ -146,16 +159,16 @@ and that the computer doesn't think while a file is read. The runtime allows the
 - That the numbers in src/ferry.stet and the ten vehicles of a line are the ones given above.
 - Reading the options, and reading a line as a command.
 - All that's printed, apart from the winner's line: the picture, the directions for a drive, the
-  wording of a refusal, a pass or a hint, and the totals. In random games, a forced pass is checked
-  to blame only vehicles with no space, and the words for every space with no drive are compared
-  with a separate model's.
+  wording of a refusal, a pass, a swap or a hint, and the totals. In random games, a forced pass is
+  checked to blame only vehicles with no space, and the words for every space with no drive are
+  compared with a separate model's.
 - That when a placement is a sure win, the normal level's choice, and so the hint, is one too. Near
   the end of random games, the hint is compared with a trial of every move.
 - That the game is started, and has each turn and its result printed. Whole games are checked for
   that.
-- Writing and reading a record. Random games are read back after every turn, and so is every line
-  that a turn can have. One game is saved at each prompt, loaded, and played on. Names, malformed
-  files and the line that's blamed are tested by examples.
+- Writing and reading a record. Random games, swapped and not, are read back after every turn, and
+  so is every line that a turn can have. A whole game and a run of swaps are saved at each prompt,
+  loaded, and played on. Names, malformed files and the line that's blamed are tested by examples.
 - That a save leaves the old file or the new one, whole, through a full or failing disk, a kill, a
   power loss or another save.
 - That seeds give different queues, and that a seed repeats its game.
@@ -166,6 +179,6 @@ and that the computer doesn't think while a file is read. The runtime allows the
 
 ## What's checked as it runs
 
-The computer's search, undoing, reading and printing aren't proved free of panics, and nor is keeping
-the record. Their indexes and arithmetic are checked as they run. Nothing limits how long the search
-takes.
+The computer's search, undoing, swapping, reading and printing aren't proved free of panics, and nor
+is keeping the record. Their indexes and arithmetic are checked as they run. Nothing limits how long
+the search takes.
