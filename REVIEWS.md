@@ -1,0 +1,34 @@
+# Reviews
+
+## 2027-01-06, at b776dfc
+
+**No bug found.**
+
+### What was tried
+- 1,290 random sessions at easy and normal, new or from a handwritten file, against a separate model
+  of README.md's rules. They had about 90,000 turns, 16,000 refusals, 11,000 undos, 3,900 swaps and
+  3,800 restarts from a save. The pictures, directions, reasons, records and results all agreed.
+- 7,073 hints, against a trial of every move. There was a sure win 200 times, 14 of them only by a
+  pass, and the hint was one each time.
+- Hard, in 1,514 early positions, most of them chosen to keep the deck open. It usually took half a
+  second, and at worst 5.7 s.
+- Saves under odd names and in odd folders, links of each kind, a working folder that's been removed,
+  and four games saving under one name while a fifth loads it.
+- Files cut at every byte, doubled, or in UTF-16; bad options; and the program piped into itself.
+- Files and lines of 100 MB. Each took under 2 s. One-byte words that aren't UTF-8 took 14 times
+  their size in memory, where NOTES.md says about eleven.
+
+### For the owner to decide
+Each of these follows the rules as they're written, but could cost a player something.
+
+1. **`save` replaces a different game without a word.** Load a puzzle with `--load p`, and type
+   `swap`, `swap` and `save p`. The two swaps give an empty deck, not the puzzle's position, and
+   `undo` can't bring it back. p.ferry is then just its heading, and the puzzle is lost. Should a
+   save say that it's replacing a file? Should two swaps return to a puzzle's position?
+2. **A file that's cut short can load as another game.** With `--seed 12`, play van C1, trailer B1,
+   car E8, van C12, bus D11 and car B11, and save. Without its last two bytes, the file ends in
+   `computer car F1` and not `F11`, and it loads with the car there. The program's own saves are
+   whole, so this takes a bad copy or paste. Should a saved file mark its end?
+3. **A file with a capital in its name can't be loaded,** on a disk that tells the cases apart. With
+   a handwritten Puzzle.ferry, `--load Puzzle` says `puzzle.ferry: no such file or folder`. Should
+   `--load` also try the name as it's typed?
