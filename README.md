@@ -102,8 +102,8 @@ src/ferry.stet.
   parks just that vehicle in that space, and a refused one changes nothing. The reason that's found
   for a refusal is true.
 - Tipping on the way is blamed only if there would be a drive with no tilt limit, and steering only
-  if there would be none even then. A space that's refused for steering never opens again to that
-  kind of vehicle.
+  if there would be none even then. If steering is blamed, nothing that's parked later can open that
+  space to that kind of vehicle.
 
 **The lines and the fares**
 - A deal gives both lines the same vehicles, and an empty deck.
@@ -115,39 +115,41 @@ src/ferry.stet.
   result names that winner.
 
 **The turns**
-- The seed, the starter and the level that were read from the options are the ones that play begins
-  with, and the lines aren't swapped. With `--load`, it's the game that was read from the file.
+- A new game begins unswapped, with the seed, the starter and the level that were read from the
+  options. With `--load`, play begins with the game that was read from the file.
 - Each turn starts from the game that the last one left, and nothing changes it in between.
-- Each line that you type is obeyed as the command that it's read as. You move exactly when it's an
-  allowed placement or a pass before sailing, and it's that move that's made. A refusal, a mistake,
-  a question or a save changes nothing. A pass is made for you only when you have no placement.
+- If what you type before sailing is read as an allowed placement or a pass, that move is made. The
+  only move that's made for you is a pass, when you can't park.
+- A refusal, a mistake, a question or a save leaves the game as it was.
 - The computer chooses only legal placements, makes the move that it chose, and never passes while
   it has a placement.
 - A hint is a move that you may make. It's a pass exactly when a pass is a sure win and no placement
   is, and otherwise it's the normal level's choice.
-- Turns go on until you quit, the input ends or can't be read, or nothing in either line has a
-  space, and only the last gives a result. Then only an undo or a swap can change the game. Turns
-  can't go on forever, unless you keep taking moves back or swapping.
-- The output is flushed before each search.
+- Turns go on until the ferry sails, you quit, or the input ends or can't be read. They can't go on
+  forever, unless you keep taking moves back or swapping.
+- The ferry sails exactly when nothing in either line has a space, and only then is there a result.
+  After that, only an undo or a swap can change the game.
+- Nothing that's been printed is held back while the computer thinks.
 - Listing the placements, parking, passing and the check for sailing always end, and never panic.
   The computer's search and a hint's always end.
 
 **Swapping**
-- A line that's read as `swap` always swaps, at either prompt. You and the computer then each have
-  exactly the line, in its order, that the other began the last game with, and the other one starts.
-  The deck is empty, there's no turn to undo, and the seed and the level stay.
+- A command that's read as `swap` always swaps, before or after sailing. You and the computer then
+  each have exactly the line, in its order, that the other began the last game with, and whoever
+  went second starts. The deck is empty, there's no turn to undo, and the seed and the level stay.
 - Two swaps bring back the very opening from before them, whatever was played or undone in between.
 
 **Undoing, saving and loading**
 - Every game, whether it's played, undone or loaded from any file at all, was reached from its
   seed's deal, swapped or not, by legal turns, in order and before sailing.
-- An undo works exactly when you've had a turn with a placement. It gives the very deck and lines,
-  and so the fares, from before the latest such turn, and keeps just the turns before it.
-- Two games with the same heading and moves are the same in every way, as is all that undo can reach
-  in them. That the text of a record reads back as its heading and moves is only tested.
+- `undo` goes back to just before your latest turn on which you could have parked, with the deck,
+  the lines, the fares and the earlier turns as they were. If this game has had no such turn, it
+  changes nothing.
+- A saved game loads as you left it. The proved part is that `save` writes only the record of the
+  game as it stands, and that the same heading and moves always make the same game, with the same
+  turns to undo. Writing the file and reading it back are only tested.
 - A turn that's been read from a file is accepted exactly when it could have been played, and it's
   that turn that's made.
-- Nothing is saved but the game as it stands, when you ask.
 - A refused file gives exit code 1, and none of the game is printed.
 
 The compiler also checks that dealing and playing use no clock and no random numbers but the seed's,
@@ -158,6 +160,9 @@ and that the computer doesn't think while a file is read. The runtime allows the
 
 - That the numbers in src/ferry.stet and the ten vehicles of a line are the ones given above.
 - Reading the options, and reading a line as a command.
+- That `hint`, `moves`, `help` and a vehicle's name get their answers.
+- That `save` does write a file, and says "Saved" only if it did, and that `save` and `--load` use
+  the file that you named. No other command saves, but that isn't proved.
 - All that's printed, apart from the winner's line: the picture, the directions for a drive, the
   wording of a refusal, a pass, a swap or a hint, and the totals. In random games, a forced pass is
   checked to blame only vehicles with no space, and the words for every space with no drive are
@@ -168,7 +173,8 @@ and that the computer doesn't think while a file is read. The runtime allows the
   that.
 - Writing and reading a record. Random games, swapped and not, are read back after every turn, and
   so is every line that a turn can have. A whole game and a run of swaps are saved at each prompt,
-  loaded, and played on. Names, malformed files and the line that's blamed are tested by examples.
+  loaded, and played on. Examples test the names, that one bad line or turn refuses the whole file,
+  and which line is blamed.
 - That a save leaves the old file or the new one, whole, through a full or failing disk, a kill, a
   power loss or another save.
 - That seeds give different queues, and that a seed repeats its game.
