@@ -32,3 +32,28 @@ Each of these follows the rules as they're written, but could cost a player some
 3. **A file with a capital in its name can't be loaded,** on a disk that tells the cases apart. With
    a handwritten Puzzle.ferry, `--load Puzzle` says `puzzle.ferry: no such file or folder`. Should
    `--load` also try the name as it's typed?
+
+## 2027-01-07, at 9668755
+
+**No bug found.**
+
+### What was tried
+- 1,940 random sessions at easy and normal, new or from a handwritten file, against a fresh model of
+  README.md's rules. They had about 150,000 turns, 26,000 refusals, 20,000 undos, 6,600 swaps and
+  9,500 restarts from a save. The decks, lines, fares, reasons, records and results all agreed, and
+  every printed drive could be followed.
+- 18,271 hints, against a trial of every move. There was a sure win 472 times, 11 of them only by a
+  pass, and the hint was one each time.
+- The owner's 36 cases, with swap's two new wordings in the older ones. All matched.
+- Hard, in 1,576 positions from a search for slow ones. It usually took half a second. The slowest
+  took 7 s alone: seed 629241, after `you trailer C1`, `computer bus D5` and `you trailer D9`.
+- 300 kills in a run of saves and swaps, a save with no room to write, a folder renamed during play,
+  and a save over the program's own input or output. The file was always whole.
+- Names that look like options, odd folders, closed streams, 5,000 swaps in a row, and files with
+  odd spaces, stray commands or a misplaced `sides swapped`.
+- Links of eleven kinds. No save went through one. A link to another .ferry file in the working
+  folder can be read but not saved to, and the program says that it couldn't save.
+
+### For the owner to decide
+Nothing new. The three questions of 2027-01-06 are still open, and each happens as it's told there.
+The first can lose a puzzle for good.
