@@ -90,7 +90,8 @@ line.
 ## What's proved
 
 These hold for every game, against the rules as src/rules.stet states them and the numbers in
-src/ferry.stet.
+src/ferry.stet. They're about the game itself. Reading what you type or load, and nearly all that's
+printed, are [only tested](#whats-only-tested).
 
 **The deck**
 - No two vehicles share a square.
@@ -137,7 +138,8 @@ src/ferry.stet.
 - A command that's read as `swap` always swaps, before or after sailing. You and the computer then
   each have exactly the line, in its order, that the other began the last game with, and whoever
   went second starts. The deck is empty, there's no turn to undo, and the seed and the level stay.
-- Two swaps bring back the very opening from before them, whatever was played or undone in between.
+- Two swaps bring back the opening from before them, whatever was played or undone in between. In a
+  loaded game, that's the file's deal on an empty deck, and not the position that you loaded.
 
 **Undoing, saving and loading**
 - Every game, whether it's played, undone or loaded from any file at all, was reached from its
@@ -148,8 +150,9 @@ src/ferry.stet.
 - A saved game loads as you left it. The proved part is that `save` writes only the record of the
   game as it stands, and that the same heading and moves always make the same game, with the same
   turns to undo. Writing the file and reading it back are only tested.
-- A turn that's been read from a file is accepted exactly when it could have been played, and it's
-  that turn that's made.
+- A file's turns are played as written. The proved part is that the check of one turn accepts it
+  exactly when it could have been played, and then makes that move. That no turn is skipped, and
+  that a bad one refuses the whole file, are only tested.
 - A refused file gives exit code 1, and none of the game is printed.
 
 The compiler also checks that dealing and playing use no clock and no random numbers but the seed's,
@@ -173,8 +176,7 @@ and that the computer doesn't think while a file is read. The runtime allows the
   that.
 - Writing and reading a record. Random games, swapped and not, are read back after every turn, and
   so is every line that a turn can have. A whole game and a run of swaps are saved at each prompt,
-  loaded, and played on. Examples test the names, that one bad line or turn refuses the whole file,
-  and which line is blamed.
+  loaded, and played on. Examples test the names, bad files, and which line is blamed.
 - That a save leaves the old file or the new one, whole, through a full or failing disk, a kill, a
   power loss or another save.
 - That seeds give different queues, and that a seed repeats its game.
