@@ -57,3 +57,33 @@ Each of these follows the rules as they're written, but could cost a player some
 ### For the owner to decide
 Nothing new. The three questions of 2027-01-06 are still open, and each happens as it's told there.
 The first can lose a puzzle for good.
+
+## 2027-01-07, at d7387c7
+
+**No bug found.** This review looked where the last one didn't.
+
+### What was tried
+- The computer's choice in 21,930 late positions at each level, against a separate solver that looks
+  as many turns ahead. It never missed a forced win or chose a forced loss that it could avoid. At
+  hard, the choice mattered 7,891 times.
+- The rest of the screen, in 6,161 games: the `*`, `^`, `>` and `!` marks, the gauge, the counts of
+  spaces, "That leaves no space", the passes and the totals. In 1,516 of them all twenty vehicles
+  got aboard, and in 546 none of yours did. Everything agreed with a model of the rules.
+- 600 games with no swap, against the build from before swap. Only its two wordings differed. Two
+  older builds, one of them the first, gave the same deals, moves and winners.
+- 10,000 records with turns dropped, doubled, exchanged or altered. The 715 legal ones loaded, and
+  each of the others was refused at its first bad line.
+- A real terminal: Ctrl-D within a line, Ctrl-C during a search, a hangup, a stop and a resume, held
+  output and typing ahead. Also input that arrives a byte at a time, and streams that don't block.
+- Repeated and oddly written options, and files and folders that can't be read or written. A save
+  keeps a file's permissions, and leaves a read-only file alone.
+- 324 runs of a load and a save, with system calls made to fail. The file was always whole, and
+  "Saved" was always true. In a working folder whose path is 5,000 bytes long, both are refused.
+
+### For the owner to decide
+The three questions of 2027-01-06 are still open. NOTES.md names one more gap, which is small:
+
+4. **"Couldn't save" can follow a save that replaced the older game.** Load p.ferry, and type `undo`
+   and `save p`, with the second `fsync` made to fail. The program says `Couldn't save p.ferry.`, but
+   the file holds the new game, and the older one is gone. It takes a failing disk, and you did ask
+   to replace that game. Should the message say so in this case?
