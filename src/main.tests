@@ -718,3 +718,22 @@ test "a swap in a loaded game goes back to its deal, at its level" with scenario
         + "computer trailer B1\nyou trailer D1\ncomputer bus F1\n"
   })
 }
+
+const puzzle = "seed 1750\nlevel normal\nfirst you\nyou car C1\ncomputer car B1\n"
+
+fn not_saved(name: Str) -> Text {
+  "Not saved, as that would lose what's in {name}.ferry. To replace it, type: save {name} anyway\n"
+}
+
+test "a save after swapping doesn't wipe out the puzzle, or another game" with scenarios {
+  with_machine(() => {
+    unswapped = "seed 1750\nlevel normal\nfirst computer\n"
+    write_file("p.ferry", puzzle)
+    write_file("q.ferry", unswapped)
+
+    said = answers("--load p", "swap\nsave q\nswap\nsave p\nsave p\nquit\n")
+    expect read_file("p.ferry") == puzzle and read_file("q.ferry") == unswapped
+    expect said[2] == not_saved("q")
+    expect said[4] == not_saved("p") and said[5] == said[4]
+  })
+}
