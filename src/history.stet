@@ -139,6 +139,16 @@ pub fn History.swap(edit self) {
   self = History(Setup { ..@setup, first: @setup.first.rival(), is_swapped: not @setup.is_swapped })
 }
 
+// Whether this game has all of `other`: its setup, each of its moves and each of its positions.
+pub spec fn History.includes(self, other: History) -> Bool {
+  @setup == other.setup
+    and other.turns.size <= @turns.size
+    and (every at, turn in other.turns { turn.move == @turns[at].move })
+    and every count in 0..=other.turns.size {
+      identical(position(other.turns, other.game, count), position(@turns, @game, count))
+    }
+}
+
 // `left` is the swapped game after any moves and undos, since those keep its setup.
 pub proof fn two_swaps_restore_the_opening(
   original: History,

@@ -737,3 +737,59 @@ test "a save after swapping doesn't wipe out the puzzle, or another game" with s
     expect said[4] == not_saved("p") and said[5] == said[4]
   })
 }
+
+// Records that differ in each line of the heading, in each part of a turn, and in how far they go.
+fn similar_records() -> List<Text> {
+  var records: List<Text> = [late_game, late_game.cut_text("you pass").0]
+  for start in ["seed 1\nlevel easy", "seed 12\nlevel easy", "seed 12\nlevel normal"] {
+    for first in Deckhand.all {
+      for sides in ["", "sides swapped\n"] { records.push("{start}\nfirst {first.name}\n{sides}") }
+    }
+  }
+
+  for turns in [
+    "you van C1\n",
+    "you van C1\ncomputer trailer D2\n",
+    "you van C1\ncomputer trailer D2\nyou pass\ncomputer van B1\n",
+    "you van C1\ncomputer trailer D1\n",
+    "you van C1\ncomputer car D2\n",
+    "you van E1\ncomputer trailer D2\n",
+  ] {
+    records.push("{heading_12}{turns}")
+  }
+
+  records
+}
+
+// Whether two records have the same heading, and the turns of one are the first turns of the other.
+fn is_earlier_record(earlier: Str, later: Str) -> Bool {
+  later.starts_with(earlier) and earlier.contains("sides") == later.contains("sides")
+}
+
+test "a save replaces only an earlier or equal point of its own game" with scenarios {
+  set_time_limit(120s)
+
+  bad_files: List<Text> = ["", "seed 12\n", "{heading_12}you van C1\nan idea for later\n"]
+  files = similar_records() + bad_files
+  played = each(similar_records())
+  with_machine(() => {
+    write_file("played.ferry", played)
+    for at, file in files { write_file("{at}.ferry", file) }
+
+    input = List.filled_by(files.size, at => "save {at}\n").join("")
+    said = transcript("--load played", "moves\n{input}")
+      .replace(sailed_prompt, "Your move?\n")
+      .split_text("Your move?\n")
+      .map(answer => Text(answer))
+
+    moves = said[1]
+    for at, file in files {
+      (answer, kept) = (said[at + 2], read_file("{at}.ferry"))
+      if not bad_files.has(file) and is_earlier_record(file, moves) {
+        expect kept == moves and answer.starts_with("Saved {at}.ferry.")
+      } else {
+        expect kept == file and answer == not_saved("{at}")
+      }
+    }
+  })
+}

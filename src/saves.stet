@@ -14,7 +14,16 @@ pub fn save(name: Name, history: History) {
   claim before io.save(_, contents, _) { contents == record.text(history).bytes }
   claim succeeds == (io.save returned _)
 
+  // A save loses nothing of the game that was in the file.
+  claim before io.save(_, _, _) { has_nothing_to_lose(name, history) }
+
   io.save(path(name), record.text(history))
+}
+
+// Whether the file turned out to be missing, or to have only what's in `history` too.
+spec fn has_nothing_to_lose(name: Name, history: History) -> Bool {
+  load(name) failed io.Error { reason: :missing, .. }
+    or any load(loaded) returned kept { loaded == name and history.includes(kept) }
 }
 
 pub fn load(name: Name) -> History {
