@@ -1,9 +1,7 @@
 # Notes
 
 ## Open questions about the spec
-- How should a record show a swap? The ticket doesn't say, but rule 11 needs it to. For now, `moves`
-  and `save` add a fourth line of heading, `sides swapped`, after an odd number of swaps. Every other
-  record is as it was.
+None.
 
 ## Rules that must always hold
 1. No two vehicles ever share a square.
@@ -23,6 +21,7 @@
 14. After a swap, each of us has exactly the line, in the same order, that the other began the last
     game with, and the other one starts.
 15. Two swaps bring back the opening that I had before them, whatever was played in between.
+16. Unless I say `anyway`, a save never loses anything of the game that was in the file.
 
 ## Other rules that a player would notice
 - A parked vehicle has to touch the bow or another vehicle. Without that, searching players plug the
@@ -54,6 +53,9 @@
 - A name is put in lower case for `--load` as it is for `save`. It may start with a hyphen, so
   whatever follows `--load` is taken as the name.
 - `--load` with a bad name, `--seed`, `--second` or `--level`, even `--level normal`, is a bad option.
+- `save anyway` uses the name "anyway". Any other word after a name gets the rule for names.
+- An empty file wouldn't load, so it takes `anyway` to replace it. A plain save over a file that
+  can't be read gets "Couldn't save".
 - A save that fails leaves any older file whole, and play goes on. If the disk fails only at the last
   sync, you're told "Couldn't save", though the new file may already have replaced the old, whole.
 - A NAME.ferry that's a folder, a pipe or a link out of the working folder can't be saved or loaded.
@@ -63,5 +65,5 @@
 - In a file, case, spacing, CR LF, blank lines and a byte-order mark don't matter.
 - Every turn so far is shown before the computer thinks, even if the output is a pipe or a file.
 - A line of input or a file has no longest length. It takes up to about eleven times its size in
-  memory.
+  memory, and a plain save reads all of the file that's there.
 - Hard has no limit on its thinking.

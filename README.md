@@ -21,6 +21,7 @@ seconds.
 | `swap` | end this game, and start its deal again from the computer's side |
 | `moves` | print the record of the game |
 | `save monday` | write that record to monday.ferry in the working folder |
+| `save monday anyway` | write it even if that loses what's in the file |
 | `hint`, `help`, `quit` | get a suggestion, read the rules, or leave |
 
 After the ferry sails, `undo`, `swap`, `moves`, `save`, `help` and `quit` still work.
@@ -70,8 +71,14 @@ or not. If you have a sure win, the hint is one, even if that means a pass.
 
 ## Saved games and puzzles
 
-A name is 1 to 32 ASCII letters, digits or hyphens, and is put in lower case. Saving replaces any
-older file of that name. A file has three lines of heading, and then every turn, even a forced pass:
+A name is 1 to 32 ASCII letters, digits or hyphens, and is put in lower case.
+
+`save NAME` writes only if there's no such file, or if the file is an earlier or equal point of this
+game: it would load, it has the same seed, level, starter and sides, and its turns are this game's
+first turns. Any other file is left as it is, unless you type `save NAME anyway`. If two programs
+save under one name at the same moment, one may still replace the other's game.
+
+A file has three lines of heading, and then every turn, even a forced pass:
 
     seed 12
     level normal
@@ -150,6 +157,9 @@ printed, are [only tested](#whats-only-tested).
 - A saved game loads as you left it. The proved part is that `save` writes only the record of the
   game as it stands, and that the same heading and moves always make the same game, with the same
   turns to undo. Writing the file and reading it back are only tested.
+- Unless your command is read as having `anyway`, a save writes only to a file that it found missing,
+  or that it read as a game whose heading, moves and positions are all in this one. In those cases,
+  or with `anyway`, it always tries to write. Reading the file's text is only tested.
 - A file's turns are played as written. The proved part is that the check of one turn accepts it
   exactly when it could have been played, and then makes that move. That no turn is skipped, and
   that a bad one refuses the whole file, are only tested.
@@ -165,7 +175,7 @@ and that the computer doesn't think while a file is read. The runtime allows the
 - Reading the options, and reading a line as a command.
 - That `hint`, `moves`, `help` and a vehicle's name get their answers.
 - That `save` does write a file, and says "Saved" only if it did, and that `save` and `--load` use
-  the file that you named. No other command saves, but that isn't proved.
+  the file that you named. Twenty similar games are each saved over all the others.
 - All that's printed, apart from the winner's line: the picture, the directions for a drive, the
   wording of a refusal, a pass, a swap or a hint, and the totals. In random games, a forced pass is
   checked to blame only vehicles with no space, and the words for every space with no drive are

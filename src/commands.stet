@@ -8,7 +8,7 @@ pub type Command =
   | pass
   | undo
   | swap
-  | save(saves.Name?)  // none if the name is bad or missing
+  | save(saves.Name?, saves.Mode)  // none if the name is bad or missing
   | moves
   | hint
   | help
@@ -20,8 +20,9 @@ pub fn parse(line: Str) -> Command? {
     ["pass"] => :pass
     ["undo"] => :undo
     ["swap"] => :swap
-    ["save", name] => :save(saves.parse_name(name))
-    ["save", ..] => :save(none)
+    ["save", name] => :save(saves.parse_name(name), :careful)
+    ["save", name, "anyway"] => :save(saves.parse_name(name), :anyway)
+    ["save", ..] => :save(none, :careful)
     ["moves"] => :moves
     ["hint"] => :hint
     ["help"] => :help
@@ -33,7 +34,7 @@ pub fn parse(line: Str) -> Command? {
 }
 
 pub fn Command.works_after_sailing(self) -> Bool {
-  self is :undo | :swap | :save(_) | :moves | :help | :quit
+  self is :undo | :swap | :save(_, _) | :moves | :help | :quit
 }
 
 // The picture has room for only three letters, so a trailer answers to those too.
@@ -45,6 +46,14 @@ test "case and spacing don't matter" {
   expect parse(each("bus C10", " BUS\tc10 ")) == :park(:bus, Space { lane: 2, row: 9 })
   expect parse(each("trailer", "trl")) == :show_spaces(:trailer)
   expect parse("Pass") == :pass
+}
+
+test "anyway counts only as the one word after a save's name" {
+  expect parse(each("save p anyway", " SAVE  P\tAnyway ")) == :save("p", :anyway)
+  expect parse("save anyway") == :save("anyway", :careful)
+  expect parse("save anyway anyway") == :save("anyway", :anyway)
+  expect parse(each("save anyway p", "save p anyways", "save p anyway now", "save ../p anyway"))
+    is some(:save(none, _))
 }
 
 test "anything else isn't a command" {

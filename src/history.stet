@@ -149,6 +149,14 @@ pub spec fn History.includes(self, other: History) -> Bool {
     }
 }
 
+// Whether `other` is an earlier or equal point of this game.
+pub fn History.continues(self, other: History) -> Bool {
+  claim result == @includes(other)
+
+  if @setup != other.setup or @turns.size < other.turns.size { return false }
+  other.turns == @turns[..other.turns.size]
+}
+
 // `left` is the swapped game after any moves and undos, since those keep its setup.
 pub proof fn two_swaps_restore_the_opening(
   original: History,

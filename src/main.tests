@@ -473,7 +473,7 @@ const late_game = """
   computer car A3\n
   """
 
-test "save writes the record, forced passes and all, over any older file" with scenarios {
+test "save writes the record, forced passes and all, over an earlier save" with scenarios {
   with_machine(() => {
     said = answers(
       "--seed 170 --level easy",
@@ -491,12 +491,13 @@ test "save writes the record, forced passes and all, over any older file" with s
 }
 
 test "if a save fails, the older file stays whole and play goes on" with scenarios {
+  (older, line) = each((late_game, "save x anyway"), (heading_12, "save x"))
   with_machine(() => {
-    write_file("x.ferry", late_game)
+    write_file("x.ferry", older)
     main_host().edit_disk(disk => { disk.free_bytes = 5 })
-    said = answers("--seed 12", "save x\nvan C1\n")
+    said = answers("--seed 12", "{line}\nvan C1\n")
     expect said[1] == "Couldn't save x.ferry.\n" and said[2].starts_with("\nYou park a van at C1")
-    expect read_file("x.ferry") == late_game
+    expect read_file("x.ferry") == older
   })
 }
 
@@ -504,7 +505,9 @@ test "a kill, a power loss or a failing disk leaves the old save or the new one"
   with_machine(() => {
     _ = transcript("--seed 12", "save x\n")
     var output = ""
-    simulate(() => { output = run_command("--seed 1", input: "save x\n").stdout })
+    simulate(() => {
+      output = run_command("--seed 1", input: "save x anyway\n").stdout
+    })
 
     kept = read_file("x.ferry")
     expect kept == "seed 1\nlevel normal\nfirst you\n"
@@ -512,9 +515,25 @@ test "a kill, a power loss or a failing disk leaves the old save or the new one"
   })
 }
 
-test "two games that are saved under one name at once leave one of them whole" with scenarios {
+test "whatever fails, a plain save leaves the older game, or a later point of it" with scenarios {
+  older = each(heading_12, late_game)
   with_machine(() => {
-    check_concurrent("--seed 1", "--seed 222", first_input: "save x\n", second_input: "save x\n")
+    write_file("x.ferry", older)
+    var output = ""
+    simulate(() => {
+      output = run_command("--seed 12", input: "van C1\nsave x\n").stdout
+    })
+
+    kept = read_file("x.ferry")
+    expect (kept == older and not output.contains("Saved"))
+      or (older == heading_12 and kept == "{heading_12}you van C1\ncomputer trailer D2\n")
+  })
+}
+
+test "two games that are saved under one name at once leave one of them whole" with scenarios {
+  input = each("save x\n", "save x anyway\n")
+  with_machine(() => {
+    check_concurrent("--seed 1", "--seed 222", first_input: input, second_input: input)
   })
 }
 
@@ -786,10 +805,76 @@ test "a save replaces only an earlier or equal point of its own game" with scena
     for at, file in files {
       (answer, kept) = (said[at + 2], read_file("{at}.ferry"))
       if not bad_files.has(file) and is_earlier_record(file, moves) {
-        expect kept == moves and answer.starts_with("Saved {at}.ferry.")
+        expect kept == moves and answer == saved("{at}")
       } else {
         expect kept == file and answer == not_saved("{at}")
       }
     }
+  })
+}
+
+fn saved(name: Str) -> Text { "Saved {name}.ferry. Go on later with --load {name}.\n" }
+
+test "a save that would drop a turn that you took back needs anyway" with scenarios {
+  with_machine(() => {
+    write_file("p.ferry", puzzle)
+    said = answers(
+      "--load p",
+      "moves\nsave p\ncar B3\nsave p\nundo\nsave p\npass\nsave p\n SAVE  P  Anyway\nsave p\nquit\n",
+    )
+    expect said[1] == puzzle
+    for at in [2, 4, 9, 10] { expect said[at] == saved("p") }
+    for at in [6, 8] { expect said[at] == not_saved("p") }
+    expect answers("--load p", "moves\nquit\n")[1] == "{puzzle}you pass\ncomputer trailer D1\n"
+  })
+}
+
+test "a file's case and spacing don't stop a save, and nothing in it stops anyway" with scenarios {
+  others = [
+    ("monday", "seed 7\nlevel normal\nfirst you\n"),
+    ("easy", "seed 12\nlevel easy\nfirst you\n"),
+    ("other", "seed 12\nlevel normal\nfirst you\nsides swapped\n"),
+  ]
+  with_machine(() => {
+    for (name, file) in others { write_file("{name}.ferry", file) }
+    write_file("draft.ferry", "{heading_12}you van C1\nan idea for later\n")
+    write_file("start.ferry", "Seed 12\r\n\r\n level  NORMAL\r\nfirst you\r\nyou VAN c1\r\n")
+
+    said = answers(
+      "--seed 12",
+      "van C1\nsave monday\nsave easy\nsave other\nsave draft\nsave start\nsave monday now\n"
+        + "save ../x anyway\nsave anyway\nsave new anyway\nsave draft anyway\nquit\n",
+    )
+    expect said[2..6] == ["monday", "easy", "other", "draft"].map(name => not_saved(name))
+    expect said[6] == saved("start")
+    expect said[7] == "A name is 1 to 32 letters, digits or hyphens.\n" and said[8] == said[7]
+    expect said[9..12] == ["anyway", "new", "draft"].map(name => saved(name))
+
+    for (name, file) in others { expect read_file("{name}.ferry") == file }
+    for name in ["start", "anyway", "new", "draft"] {
+      expect read_file("{name}.ferry") == "{heading_12}you van C1\ncomputer trailer D2\n"
+    }
+  })
+}
+
+test "anyway works after sailing too, and only for that one save" with scenarios {
+  with_machine(() => {
+    write_file("late.ferry", late_game)
+    for name in ["p", "q"] { write_file("{name}.ferry", puzzle) }
+
+    expect transcript("--load late", "save p anyway\nsave q\n")
+      .ends_with([saved("p"), not_saved("q"), ""].join(sailed_prompt))
+    expect read_file("p.ferry") == late_game and read_file("q.ferry") == puzzle
+  })
+}
+
+test "a plain save over what can't be read fails, and leaves it" with scenarios {
+  with_machine(() => {
+    write_file("folder.ferry/x", "")
+    write_file("p.ferry", puzzle)
+    main_host().edit_disk(disk => { disk.denied = ["p.ferry"] })
+    expect answers("--seed 12", "save folder\nsave p\n")[1..3]
+      == ["Couldn't save folder.ferry.\n", "Couldn't save p.ferry.\n"]
+    expect read_file("p.ferry") == puzzle
   })
 }

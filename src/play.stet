@@ -23,6 +23,7 @@ table Stage | prompt: Str {
 pub fn run(take history: History) uses Console, Stdout, Stdin, files {
   // `files.read` is for input that's redirected from a file.
   claim never uses files except [files.read, saves.save]
+  claim never uses saves.save except [obey]
 
   // The computer plays the deal and the level that were asked for, and only a swap changes sides.
   claim before computer_turn(now) {
@@ -285,9 +286,10 @@ fn obey(edit history: History, stage: Stage, line: Str) -> Reply {
   // A mistake or a question costs you nothing.
   claim if succeeds and result is :ask_again | :quit { identical(history, old history) }
 
-  // Nothing is saved but this game, when you ask, and under the name that you gave.
-  claim before saves.save(name, saved) {
-    commands.parse(line) == :save(name) and identical(saved, old history)
+  // Nothing is saved but this game, when you ask, under the name that you gave, and with `anyway`
+  // only if you said so.
+  claim before saves.save(name, saved, mode) {
+    commands.parse(line) == :save(name, mode) and identical(saved, old history)
   }
 
   parsed = commands.parse(line)
@@ -316,8 +318,8 @@ fn obey(edit history: History, stage: Stage, line: Str) -> Reply {
     :quit => return :quit
     :show_spaces(kind) => show_spaces(history.game, kind)
     :hint => show_hint(history.game)
-    :save(some(name)) => save(name, history)
-    :save(none) => Console.print(saves.name_rule)
+    :save(some(name), mode) => save(name, history, mode)
+    :save(none, _) => Console.print(saves.name_rule)
     :moves => Console.print(record.text(history).trim_end())
     :help => Console.print(words.help())
   }
@@ -373,9 +375,14 @@ fn undo(edit history: History) -> Reply {
   :took_back
 }
 
-fn save(name: saves.Name, history: History) {
-  saves.save(name, history) catch _ {
-    Console.print("Couldn't save {name}.ferry.")
+fn save(name: saves.Name, history: History, mode: saves.Mode) {
+  saves.save(name, history, mode) catch e {
+    Console.print(match e {
+      saves.WouldLose(_) => "Not saved, as that would lose what's in {name}.ferry. "
+        + "To replace it, type: save {name} anyway"
+      io.Error(_) => "Couldn't save {name}.ferry."
+    })
+
     return
   }
 

@@ -10,24 +10,56 @@ pub type Name = Text
 
 pub fn parse_name(word: Str) -> Name? { Name.of(word.lower_ascii()) }
 
-pub fn save(name: Name, history: History) {
+// Only a save that you ask for `anyway` may lose what's in the file.
+pub type Mode = careful | anyway
+
+pub type WouldLose {}
+
+pub fn save(name: Name, history: History, mode: Mode) {
   claim before io.save(_, contents, _) { contents == record.text(history).bytes }
   claim succeeds == (io.save returned _)
 
-  // A save loses nothing of the game that was in the file.
-  claim before io.save(_, _, _) { has_nothing_to_lose(name, history) }
+  // A careful save loses nothing of the game that was in the file, and nothing else holds one back.
+  claim before io.save(_, _, _) { mode is :anyway or has_nothing_to_lose(name, history) }
+  claim (io.save called) == (mode is :anyway or has_nothing_to_lose(name, history))
 
+  // The file that's written is the one that was looked at.
+  claim before io.save(file, _, _) { file == path(name) }
+
+  if mode is :careful and would_lose(name, history) { fail WouldLose {} }
   io.save(path(name), record.text(history))
+}
+
+// It fails if the file can't be read. One that wouldn't load may be someone's draft, so it counts.
+fn would_lose(name: Name, history: History) -> Bool {
+  kept = read(name) catch e {
+    match e {
+      io.Error(error) => if error.reason is :missing { return false } else { fail error }
+      record.Fault(_) => return true
+    }
+  }
+
+  not history.continues(kept)
 }
 
 // Whether the file turned out to be missing, or to have only what's in `history` too.
 spec fn has_nothing_to_lose(name: Name, history: History) -> Bool {
-  load(name) failed io.Error { reason: :missing, .. }
-    or any load(loaded) returned kept { loaded == name and history.includes(kept) }
+  read(name) failed io.Error { reason: :missing, .. }
+    or any read(seen) returned kept { seen == name and history.includes(kept) }
 }
 
+// Reads the game that play is to begin with.
 pub fn load(name: Name) -> History {
+  claim if succeeds {
+    any read returned kept { identical(result, kept) }
+  }
+
+  read(name)
+}
+
+fn read(name: Name) -> History {
   claim never uses files except [files.read]
+  claim before io.read(file, _) { file == path(name) }
   claim before record.parse(written) {
     any io.read returned bytes { written == bytes.utf8_lossy() }
   }

@@ -40,7 +40,9 @@ cd inner
 ln -s ../outside.ferry link.ferry
 mkfifo pipe.ferry
 for name in link pipe; do
-  echo "save $name" | timeout 20 "$PROGRAM" --seed 8 | grep "^Couldn't save $name.ferry.$" > out
+  for line in "save $name" "save $name anyway"; do
+    echo "$line" | timeout 20 "$PROGRAM" --seed 8 | grep "^Couldn't save $name.ferry.$" > out
+  done
   code=0; timeout 20 "$PROGRAM" --load $name < /dev/null > out 2> errors || code=$?
   test "$code" = 1
   test ! -s out
@@ -57,3 +59,9 @@ cat input >> long.ferry
 code=0; "$PROGRAM" --load long < /dev/null > out 2> errors || code=$?
 test "$code" = 1
 grep -q 'long.ferry: line 10000005:' errors
+
+# A save reads all of such a file, and leaves it alone.
+cp long.ferry before
+printf 'car A1\nsave long\n' | "$PROGRAM" --seed 7 > out
+grep -q '^Not saved' out
+cmp long.ferry before
