@@ -878,3 +878,41 @@ test "a plain save over what can't be read fails, and leaves it" with scenarios 
     expect read_file("p.ferry") == puzzle
   })
 }
+
+// The computer's car is at F11, but it could have gone to F1.
+const ends_in_row_11 = """
+  seed 12
+  level normal
+  first you
+  you van C1
+  computer trailer D2
+  you trailer B1
+  computer bus D7
+  you car E8
+  computer van C9
+  you van C12
+  computer car E10
+  you bus D11
+  computer van A1
+  you car B11
+  computer car F11\n
+  """
+
+const may_be_cut_short = "This line may be cut short. If it's whole, add a line break after it."
+
+test "a save that's cut from F11 to F1 is refused, unless a line break follows" with scenarios {
+  cut = ends_in_row_11.trim_suffix("1\n")
+  with_machine(() => {
+    _ = transcript("--seed 12", "van C1\ntrailer B1\ncar E8\nvan C12\nbus D11\ncar B11\nsave x\n")
+    expect read_file("x.ferry") == ends_in_row_11
+
+    write_file("cut.ferry", cut)
+    expect run_command("--load cut", input: "moves\n") == CommandResult {
+      exit_code: 1,
+      stderr: "last-car-aboard: cut.ferry: line 15: {may_be_cut_short}\n",
+    }
+
+    write_file("whole.ferry", "{cut}\n")
+    expect answers("--load whole", "moves\nquit\n")[1] == "{cut}\n"
+  })
+}
