@@ -116,3 +116,36 @@ test "a pass is accepted only when it could be played, and so never after sailin
     }
   }
 }
+
+test "a save that's cut at any byte never loads with a move that wasn't in it" {
+  set_time_limit(120s)
+
+  whole = random_histories(each(0..8), is_swapped: each(false, true)).last() else panic("no game")
+  written = text(whole)
+  for size in 0..written.size {
+    loaded = parse(written[..size]) catch _ { continue }
+    expect loaded.turns == whole.turns.first_items(loaded.turns.size)
+  }
+}
+
+test "a last turn with no line break is refused just when it's the start of another legal one" {
+  set_time_limit(120s)
+
+  for history in random_histories(each(0..4)) {
+    game = history.game
+    if game.has_sailed() { continue }
+
+    lines = game.moves().map(move => "{game.mover.name} {words.command(move)}")
+    for line in lines {
+      written = "{text(history)}{line}"
+      if lines.any(other => other != line and other.starts_with(line)) {
+        expect fault_in(written) == Fault {
+          line_number: history.turns.size + 4,
+          reason: "This line may be cut short. If it's whole, add a line break after it.",
+        }
+      } else {
+        expect text(parse(written)) == "{written}\n"
+      }
+    }
+  }
+}
