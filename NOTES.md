@@ -22,6 +22,7 @@ None.
     game with, and the other one starts.
 15. Two swaps bring back the opening that I had before them, whatever was played in between.
 16. Unless I say `anyway`, a save never loses anything of the game that was in the file.
+17. A save that's cut short, at any byte, never loads with a move that wasn't in it.
 
 ## Other rules that a player would notice
 - A parked vehicle has to touch the bow or another vehicle. Without that, searching players plug the

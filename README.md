@@ -94,6 +94,11 @@ To set a puzzle, write one by hand. The computer's turns may be any legal ones, 
 blank lines don't matter. A file that's malformed or breaks a rule is refused, with its first bad
 line.
 
+End the last line with a line break. A file that's cut short within a line could otherwise turn F11
+into F1, so it's refused if its very last character is the 1 of a square in row 1, and that turn is
+legal both as it stands and with one more digit. A file that has lost whole lines can't be told from
+a puzzle, so it still loads.
+
 ## What's proved
 
 These hold for every game, against the rules as src/rules.stet states them and the numbers in
@@ -187,6 +192,8 @@ and that the computer doesn't think while a file is read. The runtime allows the
 - Writing and reading a record. Random games, swapped and not, are read back after every turn, and
   so is every line that a turn can have. A whole game and a run of swaps are saved at each prompt,
   loaded, and played on. Examples test the names, bad files, and which line is blamed.
+- That a save that's cut short never loads with a move that wasn't in it. Random saves are cut at
+  every byte, and every legal turn of random games is tried as a last line with no line break.
 - That a save leaves the old file or the new one, whole, through a full or failing disk, a kill, a
   power loss or another save.
 - That seeds give different queues, and that a seed repeats its game.

@@ -900,6 +900,26 @@ const ends_in_row_11 = """
 
 const may_be_cut_short = "This line may be cut short. If it's whole, add a line break after it."
 
+test "only a legal turn whose 1 ends the file is taken to be cut short" with scenarios {
+  before = ends_in_row_11.trim_suffix("computer car F11\n")
+  with_machine(() => {
+    for ending in ["F1 ", "F1\r", "F1\n ", "F11"] {
+      write_file("x.ferry", "{before}computer car {ending}")
+      expect answers("--load x", "moves\n")[1] == "{before}computer car {ending.trim()}\n"
+    }
+
+    for (ending, why) in [
+      ("\n Computer  CAR f01", "line 16: {may_be_cut_short}"),
+      ("you car F1", "line 15: It's the computer's turn."),
+      ("computer car A1", "line 15: The car can't park at A1: the van at A1 is in the way."),
+      ("computer car F1\n1", "line 16: Expected a turn, such as `you van C1` or `computer pass`."),
+    ] {
+      write_file("x.ferry", "{before}{ending}")
+      expect run_command("--load x").stderr == "last-car-aboard: x.ferry: {why}\n"
+    }
+  })
+}
+
 test "a save that's cut from F11 to F1 is refused, unless a line break follows" with scenarios {
   cut = ends_in_row_11.trim_suffix("1\n")
   with_machine(() => {

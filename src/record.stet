@@ -3,7 +3,7 @@ import ./commands
 import ./computer { Level }
 import ./deck { Obstacle }
 import ./ferry { Deckhand }
-import ./game { Move, NotAtFront, Placement }
+import ./game { Game, Move, NotAtFront, Placement }
 import ./history { History, Setup }
 import ./words
 
@@ -45,7 +45,14 @@ pub fn parse(written: Str) -> History {
 
     (mover, move) = parse_turn(line)
       else fail lines.fault("Expected a turn, such as `you van C1` or `computer pass`.")
+    may_be_cut_short =
+      lines.rest.is_empty() and lower.ends_with("1") and could_have_lost_a_digit(history.game, move)
+
+    // A turn that's illegal as it stands is refused for that.
     replay(edit history, mover, move) catch refused { fail lines.fault(refused.reason) }
+    if may_be_cut_short {
+      fail lines.fault("This line may be cut short. If it's whole, add a line break after it.")
+    }
   }
 
   history
@@ -74,6 +81,15 @@ fn parse_turn(line: Str) -> (Deckhand, Move)? {
     :pass => (mover, Move.pass)
     else => none
   }
+}
+
+// Whether this move is in row 1, and would be legal with one more digit, as F1 might be as F11.
+fn could_have_lost_a_digit(game: Game, move: Move) -> Bool {
+  :park(Placement { kind, space }) = move else return false
+  space.row == 0
+    and game.placements().any(
+      other => other.kind == kind and other.space.lane == space.lane and other.space.row + 1 >= 10
+    )
 }
 
 type IllegalTurn { reason: Text }
