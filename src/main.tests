@@ -936,3 +936,15 @@ test "a save that's cut from F11 to F1 is refused, unless a line break follows" 
     expect answers("--load whole", "moves\nquit\n")[1] == "{cut}\n"
   })
 }
+
+test "Puzzle.ferry loads as Puzzle, until a save in lower case comes before it" with scenarios {
+  with_machine(() => {
+    write_file("Puzzle.ferry", puzzle)
+    said = answers("--load Puzzle", "moves\ncar B3\nsave Puzzle\nquit\n")
+    expect said[1] == puzzle and said[3] == saved("puzzle")
+
+    expect answers("--load Puzzle", "moves\nquit\n")[1]
+      == "{puzzle}you car B3\ncomputer trailer F1\n"
+    expect read_file("Puzzle.ferry") == puzzle
+  })
+}
