@@ -948,3 +948,44 @@ test "Puzzle.ferry loads as Puzzle, until a save in lower case comes before it" 
     expect read_file("Puzzle.ferry") == puzzle
   })
 }
+
+type FileState = missing | good | bad | folder | unreadable
+
+// A good file has this seed.
+fn set_up_file(name: Str, state: FileState, seed: Int) {
+  match state {
+    :missing => {}
+    :good | :unreadable => write_file("{name}.ferry", "seed {seed}\nlevel easy\nfirst you\n")
+    :bad => write_file("{name}.ferry", "seed {seed}\nnonsense\n")
+    :folder => write_file("{name}.ferry/x", "")
+  }
+
+  if state is :unreadable {
+    main_host().edit_disk(disk => disk.denied.push("{name}.ferry"))
+  }
+}
+
+test "--load takes the lower-case file if there is one, or else the one as typed" with scenarios {
+  typed = each("Puzzle", "-AZ-09", "aZ".repeat(16))
+  (lower_state, typed_state) = (each(FileState.all), each(FileState.all))
+  (found, state, seed) = if lower_state is :missing and typed_state is not :missing {
+    (Text(typed), typed_state, 2)
+  } else {
+    (typed.lower_ascii(), lower_state, 1)
+  }
+
+  with_machine(() => {
+    set_up_file(typed.lower_ascii(), lower_state, 1)
+    set_up_file(typed, typed_state, 2)
+    set_up_file("PUZZLE", :good, 3)  // No other spelling is tried.
+
+    result = run_command("--load {typed}")
+    if state is :good {
+      expect result.exit_code == 0 and result.stdout.starts_with(opening("seed {seed}, easy"))
+    } else {
+      expect result.exit_code == 1 and result.stdout == ""
+      expect result.stderr.starts_with("last-car-aboard: {found}.ferry: ")
+      expect result.stderr.ends_with("no such file or folder\n") == (state is :missing)
+    }
+  })
+}
