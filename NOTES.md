@@ -51,8 +51,10 @@ None.
 - `swap` in a loaded game goes back to the file's deal, and not to the position that was loaded.
 - After sailing, only `undo`, `swap`, `moves`, `save`, `help` and `quit` are obeyed. Any other line,
   even a blank one, gets "The ferry has sailed."
-- A name is put in lower case for `--load` as it is for `save`. It may start with a hyphen, so
-  whatever follows `--load` is taken as the name.
+- A name may start with a hyphen, so whatever follows `--load` is taken as the name.
+- If the lower-case file is there but is bad or can't be read, `--load` refuses it, and doesn't try
+  the name as typed. A link to a missing file counts as no file. A refusal names the file that was
+  found, or the lower-case one if there's neither.
 - `--load` with a bad name, `--seed`, `--second` or `--level`, even `--level normal`, is a bad option.
 - `save anyway` uses the name "anyway". Any other word after a name gets the rule for names.
 - An empty file wouldn't load, so it takes `anyway` to replace it. A plain save over a file that

@@ -71,7 +71,10 @@ or not. If you have a sure win, the hint is one, even if that means a pass.
 
 ## Saved games and puzzles
 
-A name is 1 to 32 ASCII letters, digits or hyphens, and is put in lower case.
+A name is 1 to 32 ASCII letters, digits or hyphens. Saves put it in lower case. `--load` tries it in
+lower case first, and only if there's no such file, exactly as you typed it. So `--load Puzzle` loads
+Puzzle.ferry, but after `save Puzzle` it loads the save, puzzle.ferry, and Puzzle.ferry is untouched.
+On a disk that ignores case, those are one file.
 
 `save NAME` writes only if there's no such file, or if the file is an earlier or equal point of this
 game: it would load, it has the same seed, level, starter and sides, and its turns are this game's
@@ -168,6 +171,7 @@ printed, are [only tested](#whats-only-tested).
 - A file's turns are played as written. The proved part is that the check of one turn accepts it
   exactly when it could have been played, and then makes that move. That no turn is skipped, and
   that a bad one refuses the whole file, are only tested.
+- `--load` reads no file but the lower-case one and, if that's missing, the one as typed.
 - A refused file gives exit code 1, and none of the game is printed.
 
 The compiler also checks that dealing and playing use no clock and no random numbers but the seed's,
@@ -180,7 +184,8 @@ and that the computer doesn't think while a file is read. The runtime allows the
 - Reading the options, and reading a line as a command.
 - That `hint`, `moves`, `help` and a vehicle's name get their answers.
 - That `save` does write a file, and says "Saved" only if it did, and that `save` and `--load` use
-  the file that you named. Twenty similar games are each saved over all the others.
+  the file that you named. Twenty similar games are each saved over all the others. `--load` is tried
+  with a missing, good, bad or unreadable file under each spelling, for which it takes or blames.
 - All that's printed, apart from the winner's line: the picture, the directions for a drive, the
   wording of a refusal, a pass, a swap or a hint, and the totals. In random games, a forced pass is
   checked to blame only vehicles with no space, and the words for every space with no drive are

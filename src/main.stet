@@ -5,7 +5,6 @@ import system
 import ./computer { Level }
 import ./history { History, Setup }
 import ./play
-import ./record
 import ./saves
 
 // A packing duel on a ferry deck, against the computer. Type help in the game for the rules.
@@ -25,8 +24,8 @@ fn main() -> u8 {
   claim before play.run(history) {
     any cli.read<Options>(_, _, _, _, _) returned options {
       if options.load is some(word) {
-        any saves.load(name) returned loaded {
-          saves.parse_name(word.text()) == name and identical(history, loaded)
+        any saves.load(typed) returned loaded {
+          typed == word.text() and identical(history, loaded)
         }
       } else {
         history.turns.is_empty()
@@ -45,18 +44,12 @@ fn main() -> u8 {
 
   options = cli.read<Options>("last-car-aboard") catch e { return cli.report(e) }
   history = if options.load is some(word) {
-    name = saves.parse_name(word.text()) else return cli.report(
+    typed = saves.Spelling.of(word.text()) else return cli.report(
       cli.invalid("last-car-aboard", system.unquoted_line("--load: {saves.name_rule}"))
     )
 
-    saves.load(name) catch e {
-      io.print_error(
-        "last-car-aboard: {name}.ferry: " + match e {
-          io.Error(error) => "{error.reason}"
-          record.Fault(fault) => fault.text()
-        }
-      )
-
+    saves.load(typed) catch e {
+      io.print_error("last-car-aboard: {e.name}.ferry: {e.reason}")
       return 1
     }
   } else {

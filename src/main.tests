@@ -989,3 +989,12 @@ test "--load takes the lower-case file if there is one, or else the one as typed
     }
   })
 }
+
+test "on a disk that ignores case, a save finds Puzzle.ferry and doesn't lose it" with scenarios {
+  with_machine(() => {
+    main_host().edit_disk(disk => { disk.ignores_case = true })
+    write_file("Puzzle.ferry", puzzle)
+    expect answers("--load Puzzle", "undo\nsave Puzzle\n")[2] == not_saved("puzzle")
+    expect read_file("Puzzle.ferry") == puzzle
+  })
+}

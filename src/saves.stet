@@ -5,8 +5,12 @@ import ./record
 
 pub const name_rule = "A name is 1 to 32 letters, digits or hyphens."
 
-pub type Name = Text
-  where 1 <= it.size <= 32 and it.bytes.all(c => c is 'a'..='z' | '0'..='9' | '-')
+// A name as it's typed, in either case.
+pub type Spelling = Text
+  where 1 <= it.size <= 32 and it.bytes.all(c => c is 'a'..='z' | 'A'..='Z' | '0'..='9' | '-')
+
+// Saves are always in lower case.
+pub type Name = Spelling where it.bytes.all(c => c is not 'A'..='Z')
 
 pub fn parse_name(word: Str) -> Name? { Name.of(word.lower_ascii()) }
 
@@ -48,16 +52,35 @@ spec fn has_nothing_to_lose(name: Name, history: History) -> Bool {
     or any read(seen) returned kept { seen == name and history.includes(kept) }
 }
 
-// Reads the game that play is to begin with.
-pub fn load(name: Name) -> History {
+pub data NotLoaded { name: Spelling, reason: Text }
+
+pub fn load(typed: Spelling) -> History {
+  // The name as it's typed is tried only if there's no file in lower case, and no other name is.
+  claim before read(name) {
+    name == typed.lower_ascii()
+      or (name == typed and read(typed.lower_ascii()) failed io.Error { reason: :missing, .. })
+  }
+
   claim if succeeds {
     any read returned kept { identical(result, kept) }
   }
 
-  read(name)
+  lower: Spelling = typed.lower_ascii()
+  for name in [lower, typed] {
+    return read(name) catch e {
+      reason = match e {
+        io.Error(error) => if error.reason is :missing { continue } else { "{error.reason}" }
+        record.Fault(fault) => fault.text()
+      }
+
+      fail NotLoaded { name, reason }
+    }
+  }
+
+  fail NotLoaded { name: lower, reason: "no such file or folder" }
 }
 
-fn read(name: Name) -> History {
+fn read(name: Spelling) -> History {
   claim never uses files except [files.read]
   claim before io.read(file, _) { file == path(name) }
   claim before record.parse(written) {
@@ -78,7 +101,7 @@ fn read(name: Name) -> History {
   record.parse(io.read(file).utf8_lossy())
 }
 
-fn path(name: Name) -> Path { "./{name}.ferry" }
+fn path(name: Spelling) -> Path { "./{name}.ferry" }
 
 test "a name is 1 to 32 ASCII letters, digits or hyphens, in lower case" {
   expect parse_name("Late-1") == "late-1"
