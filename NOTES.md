@@ -56,7 +56,7 @@ None.
   the name as typed. A link to a missing file counts as no file. A refusal names the file that was
   found, or the lower-case one if there's neither.
 - `--load` with a bad name, `--seed`, `--second` or `--level`, even `--level normal`, is a bad option.
-- `save anyway` uses the name "anyway". Any other word after a name gets the rule for names.
+- `save anyway` uses the name "anyway". Any word but `anyway` after a name gets the rule for names.
 - An empty file wouldn't load, so it takes `anyway` to replace it. A plain save over a file that
   can't be read gets "Couldn't save".
 - A save that fails leaves any older file whole, and play goes on. If the disk fails only at the last

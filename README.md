@@ -165,9 +165,9 @@ printed, are [only tested](#whats-only-tested).
 - A saved game loads as you left it. The proved part is that `save` writes only the record of the
   game as it stands, and that the same heading and moves always make the same game, with the same
   turns to undo. Writing the file and reading it back are only tested.
-- Unless your command is read as having `anyway`, a save writes only to a file that it found missing,
-  or that it read as a game whose heading, moves and positions are all in this one. In those cases,
-  or with `anyway`, it always tries to write. Reading the file's text is only tested.
+- Only a command that's read as `save` writes a file. Without `anyway`, it writes only to a file that
+  it found missing, or that it read as a game whose heading, moves and positions are all in this
+  one, and it never holds back from such a file. Reading the file's text is only tested.
 - A file's turns are played as written. The proved part is that the check of one turn accepts it
   exactly when it could have been played, and then makes that move. That no turn is skipped, and
   that a bad one refuses the whole file, are only tested.
@@ -184,8 +184,9 @@ and that the computer doesn't think while a file is read. The runtime allows the
 - Reading the options, and reading a line as a command.
 - That `hint`, `moves`, `help` and a vehicle's name get their answers.
 - That `save` does write a file, and says "Saved" only if it did, and that `save` and `--load` use
-  the file that you named. Twenty similar games are each saved over all the others. `--load` is tried
-  with a missing, good, bad or unreadable file under each spelling, for which it takes or blames.
+  the file that you named. Twenty similar games are each saved over all the others. Which file
+  `--load` takes, or names in a refusal, is tried with a missing, good, bad or unreadable file under
+  each spelling.
 - All that's printed, apart from the winner's line: the picture, the directions for a drive, the
   wording of a refusal, a pass, a swap or a hint, and the totals. In random games, a forced pass is
   checked to blame only vehicles with no space, and the words for every space with no drive are

@@ -20,6 +20,7 @@ pub type Mode = careful | anyway
 pub type WouldLose {}
 
 pub fn save(name: Name, history: History, mode: Mode) {
+  claim never uses files except [read, io.save]
   claim before io.save(_, contents, _) { contents == record.text(history).bytes }
   claim succeeds == (io.save returned _)
 
@@ -55,6 +56,8 @@ spec fn has_nothing_to_lose(name: Name, history: History) -> Bool {
 pub data NotLoaded { name: Spelling, reason: Text }
 
 pub fn load(typed: Spelling) -> History {
+  claim never uses files except [read]
+
   // The name as it's typed is tried only if there's no file in lower case, and no other name is.
   claim before read(name) {
     name == typed.lower_ascii()
