@@ -5,17 +5,11 @@ import server/scenarios {
 import ./ferry { Deckhand, Kind, Space, lane_count, row_count }
 import ./game { Move }
 import ./picture
-import ./words
-
-const sailed_prompt = "Undo, swap, save or quit?\n"
-
-fn with_machine(scene: fn()) { scenarios.run(main, autostart: false, scene) }
-
-fn transcript(arguments: Str, input: Str) -> Text {
-  result = run_command(arguments, input: input)
-  expect result.exit_code == 0 and result.stderr == ""
-  result.stdout
+import ./sessions/helpers {
+  answers, command, last_picture, not_saved, opening, pictures, sailed_prompt, saved, told,
+  transcript, turns_told, with_machine,
 }
+import ./words
 
 // The output of a game that had moves left over, each of which has to be turned down.
 fn up_to_result(output: Str) -> Text {
@@ -23,8 +17,6 @@ fn up_to_result(output: Str) -> Text {
   expect rest.replace("The ferry has sailed.\n{sailed_prompt}", "") == ""
   played
 }
-
-fn pictures(output: Str) -> Int { output.count("_ bow _") }
 
 // A player who tries every vehicle in every square, turn after turn, and so is mostly refused.
 fn stubborn_player() -> Text {
@@ -70,28 +62,6 @@ test "a whole game prints the deck each turn, and totals the fares of what's dra
     expect yours.words().get(1) == "${fares_in_picture(output, "###")}"
     expect computers.words().get(1) == "${fares_in_picture(output, ":::")}"
   })
-}
-
-// The lines that tell of a turn, up to the fare or the vehicle that's turned away.
-fn turns_told(output: Str) -> List<Text> {
-  output.lines().filter_map(line => {
-    if line.cut_text(" for $") is (parking, some(_)) { return Text(parking) }
-    if line.ends_with("turned away.") { Text(line.cut('.').0) } else { none }
-  })
-}
-
-fn command(move: Move) -> Text {
-  :park(placement) = move else return "pass"
-  "{placement.kind.name} {placement.space.name()}"
-}
-
-fn told(mover: Deckhand, move: Move) -> Text {
-  match (mover, move) {
-    (:you, :park(_)) => "You park a {command(move).replace(" ", " at ")}"
-    (:computer, :park(_)) => "The computer parks a {command(move).replace(" ", " at ")}"
-    (:you, :pass) => "Your front 3 have no space, so you pass"
-    (:computer, :pass) => "The computer's front 3 have no space, so it passes"
-  }
 }
 
 test "you start, unless you give --second" with scenarios {
@@ -392,13 +362,6 @@ test "moves prints the game so far, and costs no turn" with scenarios {
   })
 }
 
-// What's printed before the first request for your move, and after each.
-fn answers(arguments: Str, input: Str) -> List<Text> {
-  transcript(arguments, input).split_text("Your move?\n").map(answer => Text(answer))
-}
-
-fn last_picture(output: Str) -> Text { output.lines().last_items(row_count + 4).join("\n") + "\n" }
-
 test "undo takes back each chosen move with its reply, and shows the deck as it was"
     with scenarios {
   with_machine(() => {
@@ -480,7 +443,7 @@ test "save writes the record, forced passes and all, over an earlier save" with 
       "van C1\nsave late-1\nsave\nsave ../x\nsave two words\n"
         + "car A1\nvan D6\ncar F1\ncar B1\ntrailer B3\ncar C12\nSave Late-1\nquit\n",
     )
-    expect said[2] == "Saved late-1.ferry. Go on later with --load late-1.\n"
+    expect said[2] == saved("late-1")
     for answer in said[3..6] {
       expect answer == "A name is 1 to 32 letters, digits or hyphens.\n"
     }
@@ -536,8 +499,6 @@ test "two games that are saved under one name at once leave one of them whole" w
     check_concurrent("--seed 1", "--seed 222", first_input: input, second_input: input)
   })
 }
-
-fn opening(title: Str) -> Text { "LAST CAR ABOARD ({title})\n\n{words.welcome()}\n\n" }
 
 test "a game that has sailed loads at its result, and undo goes past forced passes" with scenarios {
   with_machine(() => {
@@ -740,10 +701,6 @@ test "a swap in a loaded game goes back to its deal, at its level" with scenario
 
 const puzzle = "seed 1750\nlevel normal\nfirst you\nyou car C1\ncomputer car B1\n"
 
-fn not_saved(name: Str) -> Text {
-  "Not saved, as that would lose what's in {name}.ferry. To replace it, type: save {name} anyway\n"
-}
-
 test "a save after swapping doesn't wipe out the puzzle, or another game" with scenarios {
   with_machine(() => {
     unswapped = "seed 1750\nlevel normal\nfirst computer\n"
@@ -812,8 +769,6 @@ test "a save replaces only an earlier or equal point of its own game" with scena
     }
   })
 }
-
-fn saved(name: Str) -> Text { "Saved {name}.ferry. Go on later with --load {name}.\n" }
 
 test "a save that would drop a turn that you took back needs anyway" with scenarios {
   with_machine(() => {
