@@ -5,6 +5,10 @@ import server/scenarios {
 import ./ferry { Deckhand, Kind, Space, lane_count, row_count }
 import ./game { Move }
 import ./picture
+import ./sessions/games {
+  first_round_12, heading_12, hints_against_easy, losing_moves_12, moves_12, moves_170, puzzle,
+  record_12, record_170,
+}
 import ./sessions/helpers {
   answers, command, last_picture, not_saved, opening, pictures, sailed_prompt, saved, told,
   transcript, turns_told, with_machine,
@@ -89,21 +93,6 @@ test "the computer plays at the level that's asked for, which is normal by defau
   })
 }
 
-// Every turn of a game between the hints and the easy level, played without the terminal.
-fn hints_against_easy(seed: u64) -> List<(Deckhand, Move)> {
-  var replay = game.deal(seed, :you), turns = List<(Deckhand, Move)>()
-  while not replay.has_sailed() {
-    move = computer.choose(replay, if replay.mover is :you { :normal } else { :easy })
-    turns.push((replay.mover, move))
-    match move {
-      :park(placement) => replay.park(placement.kind, placement.space)
-      :pass => replay.pass()
-    }
-  }
-
-  turns
-}
-
 test "a game played by the hints tells every turn, and asks only when you can park" with scenarios {
   with_machine(() => {
     var outputs = ""
@@ -132,8 +121,7 @@ fn hints_given(output: Str) -> List<Text> {
 
 test "the hint is a pass when only a pass is sure to win, at every level" with scenarios {
   with_machine(() => {
-    opening = "van C1\ntrailer B1\ncar E8\nvan C12\nbus D11\ncar B11\n"
-    won = transcript("--seed 12", "{opening}hint\npass\nhint\ncar B13\n")
+    won = transcript("--seed 12", "{moves_12}hint\npass\nhint\ncar B13\n")
     expect hints_given(won) == ["pass", "car B13"]
     expect won.ends_with("\nYou win with the last vehicle aboard!\n{sailed_prompt}")
 
@@ -378,12 +366,10 @@ test "undo takes back each chosen move with its reply, and shows the deck as it 
   })
 }
 
-const losing_seed_12 = "van C1\ntrailer B1\ncar E8\nvan C12\nbus D11\ncar B11\ncar E12\n"
-
 test "a lost game can be taken back after sailing, and won" with scenarios {
   with_machine(() => {
     said =
-      answers("--seed 12", "{losing_seed_12}hint\npass\nhelp\nundo\nhint\npass\ncar B13\nmoves\n")
+      answers("--seed 12", "{losing_moves_12}hint\npass\nhelp\nundo\nhint\npass\ncar B13\nmoves\n")
     expect said[7].ends_with(
       [
         "\nThe computer wins with the last vehicle aboard.\n",
@@ -401,47 +387,19 @@ test "a lost game can be taken back after sailing, and won" with scenarios {
 
 test "after sailing, quitting prints nothing, and other lines are turned down" with scenarios {
   with_machine(() => {
-    ending = transcript("--seed 12", losing_seed_12)
-    expect transcript("--seed 12", "{losing_seed_12}QUIT\nundo\n") == ending
-    expect transcript("--seed 12", "{losing_seed_12}\ncar\ncar A4\nboat\nundo 2\nswap sides\n")
+    ending = transcript("--seed 12", losing_moves_12)
+    expect transcript("--seed 12", "{losing_moves_12}QUIT\nundo\n") == ending
+    expect transcript("--seed 12", "{losing_moves_12}\ncar\ncar A4\nboat\nundo 2\nswap sides\n")
       == ending + "The ferry has sailed.\n{sailed_prompt}".repeat(6)
   })
 }
 
-const heading_12 = "seed 12\nlevel normal\nfirst you\n"
-
-const late_game = """
-  seed 170
-  level easy
-  first you
-  you van C1
-  computer trailer D1
-  you car A1
-  computer bus C4
-  you van D6
-  computer trailer D9
-  you car F1
-  computer bus C8
-  you car B1
-  computer van E1
-  you trailer B3
-  computer car E10
-  you car C12
-  computer van B8
-  you pass
-  computer car F3
-  you pass
-  computer car E4
-  you pass
-  computer car A3\n
-  """
-
 test "save writes the record, forced passes and all, over an earlier save" with scenarios {
+  (first, some(rest)) = moves_170.cut('\n') else panic("there's no first move")
   with_machine(() => {
     said = answers(
       "--seed 170 --level easy",
-      "van C1\nsave late-1\nsave\nsave ../x\nsave two words\n"
-        + "car A1\nvan D6\ncar F1\ncar B1\ntrailer B3\ncar C12\nSave Late-1\nquit\n",
+      "{first}\nsave late-1\nsave\nsave ../x\nsave two words\n{rest}Save Late-1\nquit\n",
     )
     expect said[2] == saved("late-1")
     for answer in said[3..6] {
@@ -449,12 +407,12 @@ test "save writes the record, forced passes and all, over an earlier save" with 
     }
 
     expect said[11].ends_with("\nThe computer wins.\n{sailed_prompt}{said[2]}{sailed_prompt}")
-    expect read_file("late-1.ferry") == late_game
+    expect read_file("late-1.ferry") == record_170
   })
 }
 
 test "if a save fails, the older file stays whole and play goes on" with scenarios {
-  (older, line) = each((late_game, "save x anyway"), (heading_12, "save x"))
+  (older, line) = each((record_170, "save x anyway"), (heading_12, "save x"))
   with_machine(() => {
     write_file("x.ferry", older)
     main_host().edit_disk(disk => { disk.free_bytes = 5 })
@@ -479,7 +437,7 @@ test "a kill, a power loss or a failing disk leaves the old save or the new one"
 }
 
 test "whatever fails, a plain save leaves the older game, or a later point of it" with scenarios {
-  older = each(heading_12, late_game)
+  older = each(heading_12, record_170)
   with_machine(() => {
     write_file("x.ferry", older)
     var output = ""
@@ -489,7 +447,7 @@ test "whatever fails, a plain save leaves the older game, or a later point of it
 
     kept = read_file("x.ferry")
     expect (kept == older and not output.contains("Saved"))
-      or (older == heading_12 and kept == "{heading_12}you van C1\ncomputer trailer D2\n")
+      or (older == heading_12 and kept == first_round_12)
   })
 }
 
@@ -502,21 +460,18 @@ test "two games that are saved under one name at once leave one of them whole" w
 
 test "a game that has sailed loads at its result, and undo goes past forced passes" with scenarios {
   with_machine(() => {
-    played = answers(
-      "--seed 170 --level easy",
-      "van C1\ncar A1\nvan D6\ncar F1\ncar B1\ntrailer B3\ncar C12\nsave late-1\n",
-    )
+    played = answers("--seed 170 --level easy", "{moves_170}save late-1\n")
     (turns, some(ending)) = played[7].cut_text("\nThe ferry sails!") else panic("it didn't sail")
 
     said = answers("--load late-1", "moves\nundo\nundo\nmoves\ntrailer B3\nquit\n")
     expect said[0]
       == [
         "{opening("seed 170, easy")}{last_picture(turns)}\nThe ferry sails!{ending.cut_text(sailed_prompt).0}",
-        late_game,
+        record_170,
         "\nYou take back car C12.\n{last_picture(played[6])}",
       ].join(sailed_prompt)
     expect said[1] == "\nYou take back trailer B3.\n{last_picture(played[5])}"
-    expect said[2] == late_game.cut_text("you trailer B3").0
+    expect said[2] == record_170.cut_text("you trailer B3").0
     expect said[3] == played[6]
   })
 }
@@ -533,7 +488,7 @@ test "a puzzle's turns are played as written, and after an undo the computer thi
     expect said[1] == "{heading_12}you van C1\ncomputer car D1\nyou trailer E1\ncomputer van B1\n"
     expect said[2].starts_with("\nYou take back trailer E1.\n")
     expect said[3] == "\nYou take back van C1.\n{picture.after_turn(game.deal(12, :you))}\n"
-    expect said[5] == "{heading_12}you van C1\ncomputer trailer D2\n"
+    expect said[5] == first_round_12
   })
 }
 
@@ -545,8 +500,8 @@ test "a file may end before the computer's turn, your forced pass or any turn" w
       == rest
     expect rest is not none
 
-    write_file("stuck.ferry", late_game.cut_text("you pass").0)
-    expect transcript("--load stuck", "moves\n").ends_with("{late_game}{sailed_prompt}")
+    write_file("stuck.ferry", record_170.cut_text("you pass").0)
+    expect transcript("--load stuck", "moves\n").ends_with("{record_170}{sailed_prompt}")
 
     write_file("new.ferry", heading_12)
     expect transcript("--load new", "") == transcript("--seed 12", "")
@@ -602,9 +557,7 @@ test "a game that's saved at any prompt plays on and undoes as if you'd never st
   set_time_limit(120s)
 
   // This has a sailing, forced passes and a chosen one, and is then undone to its start.
-  lines = (
-    "van C1\ncar A1\nvan D6\ncar F1\ncar B1\ntrailer B3\ncar C12\nundo\npass\n" + "undo\n".repeat(8)
-  ).lines()
+  lines = ("{moves_170}undo\npass\n" + "undo\n".repeat(8)).lines()
   check_saved_midway("--seed 170 --level easy", lines, each(0..lines.size))
 }
 
@@ -699,8 +652,6 @@ test "a swap in a loaded game goes back to its deal, at its level" with scenario
   })
 }
 
-const puzzle = "seed 1750\nlevel normal\nfirst you\nyou car C1\ncomputer car B1\n"
-
 test "a save after swapping doesn't wipe out the puzzle, or another game" with scenarios {
   with_machine(() => {
     unswapped = "seed 1750\nlevel normal\nfirst computer\n"
@@ -716,7 +667,7 @@ test "a save after swapping doesn't wipe out the puzzle, or another game" with s
 
 // Records that differ in each line of the heading, in each part of a turn, and in how far they go.
 fn similar_records() -> List<Text> {
-  var records: List<Text> = [late_game, late_game.cut_text("you pass").0]
+  var records: List<Text> = [record_170, record_170.cut_text("you pass").0]
   for start in ["seed 1\nlevel easy", "seed 12\nlevel easy", "seed 12\nlevel normal"] {
     for first in Deckhand.all {
       for sides in ["", "sides swapped\n"] { records.push("{start}\nfirst {first.name}\n{sides}") }
@@ -807,19 +758,19 @@ test "a file's case and spacing don't stop a save, and nothing in it stops anywa
 
     for (name, file) in others { expect read_file("{name}.ferry") == file }
     for name in ["start", "anyway", "new", "draft"] {
-      expect read_file("{name}.ferry") == "{heading_12}you van C1\ncomputer trailer D2\n"
+      expect read_file("{name}.ferry") == first_round_12
     }
   })
 }
 
 test "anyway works after sailing too, and only for that one save" with scenarios {
   with_machine(() => {
-    write_file("late.ferry", late_game)
+    write_file("late.ferry", record_170)
     for name in ["p", "q"] { write_file("{name}.ferry", puzzle) }
 
     expect transcript("--load late", "save p anyway\nsave q\n")
       .ends_with([saved("p"), not_saved("q"), ""].join(sailed_prompt))
-    expect read_file("p.ferry") == late_game and read_file("q.ferry") == puzzle
+    expect read_file("p.ferry") == record_170 and read_file("q.ferry") == puzzle
   })
 }
 
@@ -834,29 +785,10 @@ test "a plain save over what can't be read fails, and leaves it" with scenarios 
   })
 }
 
-// The computer's car is at F11, but it could have gone to F1.
-const ends_in_row_11 = """
-  seed 12
-  level normal
-  first you
-  you van C1
-  computer trailer D2
-  you trailer B1
-  computer bus D7
-  you car E8
-  computer van C9
-  you van C12
-  computer car E10
-  you bus D11
-  computer van A1
-  you car B11
-  computer car F11\n
-  """
-
 const may_be_cut_short = "This line may be cut short. If it's whole, add a line break after it."
 
 test "only a legal turn whose 1 ends the file is taken to be cut short" with scenarios {
-  before = ends_in_row_11.trim_suffix("computer car F11\n")
+  before = record_12.trim_suffix("computer car F11\n")
   with_machine(() => {
     for ending in ["F1 ", "F1\r", "F1\n ", "F11"] {
       write_file("x.ferry", "{before}computer car {ending}")
@@ -876,10 +808,10 @@ test "only a legal turn whose 1 ends the file is taken to be cut short" with sce
 }
 
 test "a save that's cut from F11 to F1 is refused, unless a line break follows" with scenarios {
-  cut = ends_in_row_11.trim_suffix("1\n")
+  cut = record_12.trim_suffix("1\n")
   with_machine(() => {
-    _ = transcript("--seed 12", "van C1\ntrailer B1\ncar E8\nvan C12\nbus D11\ncar B11\nsave x\n")
-    expect read_file("x.ferry") == ends_in_row_11
+    _ = transcript("--seed 12", "{moves_12}save x\n")
+    expect read_file("x.ferry") == record_12
 
     write_file("cut.ferry", cut)
     expect run_command("--load cut", input: "moves\n") == CommandResult {
