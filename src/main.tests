@@ -370,18 +370,13 @@ test "a lost game can be taken back after sailing, and won" with scenarios {
   with_machine(() => {
     said =
       answers("--seed 12", "{losing_moves_12}hint\npass\nhelp\nundo\nhint\npass\ncar B13\nmoves\n")
-    expect said[7].ends_with(
-      [
-        "\nThe computer wins with the last vehicle aboard.\n",
-        "The ferry has sailed.\n",
-        "The ferry has sailed.\n",
-        "{words.help()}\n",
-        "\nYou take back car E12.\n{last_picture(said[6])}",
-      ].join(sailed_prompt)
-    )
-    expect said[8] == "Try: pass\n"
-    expect said[10].contains("\nYou win with the last vehicle aboard!\n{sailed_prompt}seed 12\n")
-    expect said[10].ends_with("car F11\nyou pass\ncomputer car E12\nyou car B13\n{sailed_prompt}")
+    expect said[7].ends_with("\nThe computer wins with the last vehicle aboard.\n{sailed_prompt}")
+    expect said[8] == "The ferry has sailed.\n{sailed_prompt}" and said[9] == said[8]
+    expect said[10] == "{words.help()}\n{sailed_prompt}"
+    expect said[11] == "\nYou take back car E12.\n{last_picture(said[6])}"
+    expect said[12] == "Try: pass\n"
+    expect said[14].ends_with("\nYou win with the last vehicle aboard!\n{sailed_prompt}")
+    expect said[15..] == ["{record_12}you pass\ncomputer car E12\nyou car B13\n{sailed_prompt}", ""]
   })
 }
 
@@ -406,7 +401,8 @@ test "save writes the record, forced passes and all, over an earlier save" with 
       expect answer == "A name is 1 to 32 letters, digits or hyphens.\n"
     }
 
-    expect said[11].ends_with("\nThe computer wins.\n{sailed_prompt}{said[2]}{sailed_prompt}")
+    expect said[11].ends_with("\nThe computer wins.\n{sailed_prompt}")
+    expect said[12..] == [saved("late-1") + sailed_prompt, ""]
     expect read_file("late-1.ferry") == record_170
   })
 }
@@ -464,15 +460,12 @@ test "a game that has sailed loads at its result, and undo goes past forced pass
     (turns, some(ending)) = played[7].cut_text("\nThe ferry sails!") else panic("it didn't sail")
 
     said = answers("--load late-1", "moves\nundo\nundo\nmoves\ntrailer B3\nquit\n")
-    expect said[0]
-      == [
-        "{opening("seed 170, easy")}{last_picture(turns)}\nThe ferry sails!{ending.cut_text(sailed_prompt).0}",
-        record_170,
-        "\nYou take back car C12.\n{last_picture(played[6])}",
-      ].join(sailed_prompt)
-    expect said[1] == "\nYou take back trailer B3.\n{last_picture(played[5])}"
-    expect said[2] == record_170.cut_text("you trailer B3").0
-    expect said[3] == played[6]
+    expect said[0] == "{opening("seed 170, easy")}{last_picture(turns)}\nThe ferry sails!{ending}"
+    expect said[0].ends_with(sailed_prompt) and said[1] == "{record_170}{sailed_prompt}"
+    expect said[2] == "\nYou take back car C12.\n{last_picture(played[6])}"
+    expect said[3] == "\nYou take back trailer B3.\n{last_picture(played[5])}"
+    expect said[4] == record_170.cut_text("you trailer B3").0
+    expect said[5] == played[6]
   })
 }
 
@@ -704,14 +697,10 @@ test "a save replaces only an earlier or equal point of its own game" with scena
     for at, file in files { write_file("{at}.ferry", file) }
 
     input = List.filled_by(files.size, at => "save {at}\n").join("")
-    said = transcript("--load played", "moves\n{input}")
-      .replace(sailed_prompt, "Your move?\n")
-      .split_text("Your move?\n")
-      .map(answer => Text(answer))
-
-    moves = said[1]
+    said = answers("--load played", "moves\n{input}")
+    moves = said[1].trim_suffix(sailed_prompt)
     for at, file in files {
-      (answer, kept) = (said[at + 2], read_file("{at}.ferry"))
+      (answer, kept) = (said[at + 2].trim_suffix(sailed_prompt), read_file("{at}.ferry"))
       if not bad_files.has(file) and is_earlier_record(file, moves) {
         expect kept == moves and answer == saved("{at}")
       } else {

@@ -16,9 +16,13 @@ pub fn transcript(arguments: Str, input: Str) -> Text {
   result.stdout
 }
 
-// What's printed before the first request for your move, and after each.
+// What's printed before the first line is read, and then in answer to each line. "Your move?" is
+// left out, but an answer keeps the prompt after sailing, so a test can tell which one was asked.
 pub fn answers(arguments: Str, input: Str) -> List<Text> {
-  transcript(arguments, input).split_text("Your move?\n").map(answer => Text(answer))
+  transcript(arguments, input)
+    .replace(sailed_prompt, "{sailed_prompt}Your move?\n")
+    .split_text("Your move?\n")
+    .map(answer => Text(answer))
 }
 
 // What's printed before the first picture.
