@@ -7,8 +7,7 @@ pub const heading_12 = "seed 12\nlevel normal\nfirst you\n"
 
 pub const first_round_12 = "{heading_12}you van C1\ncomputer trailer D2\n"
 
-// It's your turn, and only a pass is sure to win. The last car is at F11, but could have gone to
-// F1.
+// It's your turn, and only a pass is sure to win. The car at F11 could have gone to F1.
 pub const record_12 = """
   seed 12
   level normal
