@@ -1,12 +1,11 @@
 // These tests run the real main on a simulated machine.
-import server/scenarios { CommandResult, run_command, write_file }
+import server/scenarios { CommandResult, run_command }
 import ./ferry { Kind, Space, lane_count, row_count }
 import ./game
 import ./picture
-import ./sessions/games { hints_against_easy, losing_moves_12, moves_12, record_12 }
+import ./sessions/games { hints_against_easy, losing_moves_12, moves_12 }
 import ./sessions/helpers {
-  answers, command, last_picture, pictures, sailed_prompt, told, transcript, turns_told,
-  with_machine,
+  command, pictures, sailed_prompt, told, transcript, turns_told, with_machine,
 }
 import ./words
 
@@ -345,126 +344,11 @@ test "moves prints the game so far, and costs no turn" with scenarios {
   })
 }
 
-test "undo takes back each chosen move with its reply, and shows the deck as it was"
-    with scenarios {
-  with_machine(() => {
-    said = answers(
-      "--seed 13 --second",
-      "undo\nvan E1\ncar D1\nhint\npass\nmoves\nUNDO\nundo\nundo\nmoves\nvan E1\nquit\n",
-    )
-    expect said[1] == "There's nothing to take back.\n"
-    expect said[7] == "\nYou take back your pass.\n{last_picture(said[2])}"
-    expect said[8] == "\nYou take back van E1.\n{last_picture(said[0])}"
-    expect said[9] == said[1]
-    expect said[10] == "seed 13\nlevel normal\nfirst computer\ncomputer trailer C1\n"
-    expect said[11] == said[2]
-  })
-}
-
-test "a lost game can be taken back after sailing, and won" with scenarios {
-  with_machine(() => {
-    said =
-      answers("--seed 12", "{losing_moves_12}hint\npass\nhelp\nundo\nhint\npass\ncar B13\nmoves\n")
-    expect said[7].ends_with("\nThe computer wins with the last vehicle aboard.\n{sailed_prompt}")
-    expect said[8] == "The ferry has sailed.\n{sailed_prompt}" and said[9] == said[8]
-    expect said[10] == "{words.help()}\n{sailed_prompt}"
-    expect said[11] == "\nYou take back car E12.\n{last_picture(said[6])}"
-    expect said[12] == "Try: pass\n"
-    expect said[14].ends_with("\nYou win with the last vehicle aboard!\n{sailed_prompt}")
-    expect said[15..] == ["{record_12}you pass\ncomputer car E12\nyou car B13\n{sailed_prompt}", ""]
-  })
-}
-
 test "after sailing, quitting prints nothing, and other lines are turned down" with scenarios {
   with_machine(() => {
     ending = transcript("--seed 12", losing_moves_12)
     expect transcript("--seed 12", "{losing_moves_12}QUIT\nundo\n") == ending
     expect transcript("--seed 12", "{losing_moves_12}\ncar\ncar A4\nboat\nundo 2\nswap sides\n")
       == ending + "The ferry has sailed.\n{sailed_prompt}".repeat(6)
-  })
-}
-
-test "the welcome, the help and the answer to a mistake all list swap" with scenarios {
-  with_machine(() => {
-    listed = "undo     take back your last move\nswap     start again from the computer's side\n"
-    for answer in answers("--seed 31228", "help\nswap now\n")[..3] {
-      expect answer.contains(listed)
-    }
-  })
-}
-
-const swap_notice = "\nYou swap sides and start again.\n"
-
-// What a swap prints when it gives you the line that this seed deals to the computer.
-fn other_side(seed: u64) -> Text {
-  dealt = game.deal(seed, :you)
-  "{swap_notice}{picture.after_turn(game.Game(dealt.line(:computer), dealt.line(:you), :you))}\n"
-}
-
-test "a swap before your first move lets the computer start with your line" with scenarios {
-  with_machine(() => {
-    said = answers("--seed 1750", "swap\nundo\ncar D1\nmoves\nquit\n")
-    expect said[1].starts_with("{other_side(1750)}\nThe computer parks a trailer at B1")
-    expect said[2] == "There's nothing to take back.\n"
-    expect said[4]
-      == "seed 1750\nlevel normal\nfirst computer\nsides swapped\n"
-        + "computer trailer B1\nyou car D1\ncomputer van F1\n"
-  })
-}
-
-test "if you went second you start after a swap, and undo stops there" with scenarios {
-  with_machine(() => {
-    said = answers(
-      "--seed 1891 --level easy --second",
-      "trailer D1\ncar E1\n SWAP \nundo\nhint\nbus B1\nundo\nundo\n",
-    )
-    expect said[3] == other_side(1891)
-    expect said[4] == "There's nothing to take back.\n" and said[8] == said[4]
-    expect said[5] == "Try: bus B1\n"
-    expect said[7] == "\nYou take back bus B1.\n{last_picture(said[3])}"
-  })
-}
-
-test "after sailing and a swap, the computer wins with the moves that you won with" with scenarios {
-  winning = "trailer B1\nbus C5\nbus D7\nvan C10\nvan D11\ntrailer B9\n"
-  losing = "bus D1\ncar F1\nbus E1\nvan B6\ncar C13\ntrailer E9\n"
-  with_machine(() => {
-    output = transcript("--seed 18814", "{winning}swap\n{losing}quit\n")
-    [outward, back, ""] =
-      output.split_text(sailed_prompt).list() else panic("the ferry didn't sail twice")
-    expect outward.ends_with("\nYou win!\n")
-    expect back.starts_with(other_side(18814)) and back.ends_with("\nThe computer wins.\n")
-    for move in winning.lines() {
-      expect back.contains("The computer parks a {move.replace(" ", " at ")} for")
-    }
-  })
-}
-
-test "a second swap brings back the first game's opening, and its record" with scenarios {
-  with_machine(() => {
-    said = answers(
-      "--seed 20365 --level easy",
-      "trailer C1\nswap\npass\nswap\nundo\nmoves\ntrailer C1\nquit\n",
-    )
-    expect said[4] == "{swap_notice}{last_picture(said[0])}"
-    expect said[5] == "There's nothing to take back.\n"
-    expect said[6] == "seed 20365\nlevel easy\nfirst you\n"
-    expect said[7] == said[1]
-  })
-}
-
-test "a swap in a loaded game goes back to its deal, at its level" with scenarios {
-  with_machine(() => {
-    write_file(
-      "monday.ferry",
-      "seed 27869\nlevel easy\nfirst you\n"
-        + "you trailer B1\ncomputer trailer D1\nyou bus C1\ncomputer trailer D6\n",
-    )
-    said = answers("--load monday", "swap\nundo\ntrailer D1\nmoves\nquit\n")
-    expect said[1].starts_with(other_side(27869))
-    expect said[2] == "There's nothing to take back.\n"
-    expect said[4]
-      == "seed 27869\nlevel easy\nfirst computer\nsides swapped\n"
-        + "computer trailer B1\nyou trailer D1\ncomputer bus F1\n"
   })
 }

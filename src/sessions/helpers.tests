@@ -57,6 +57,8 @@ pub fn command(move: Move) -> Text {
   "{placement.kind.name} {placement.space.name()}"
 }
 
+pub const nothing_to_undo = "There's nothing to take back.\n"
+
 pub fn saved(name: Str) -> Text { "Saved {name}.ferry. Go on later with --load {name}.\n" }
 
 pub fn not_saved(name: Str) -> Text {
