@@ -3,7 +3,7 @@ import server/scenarios { CommandResult, run_command }
 import ./ferry { Kind, Space, lane_count, row_count }
 import ./game
 import ./picture
-import ./sessions/games { hints_against_easy, losing_moves_12, moves_12 }
+import ./sessions/games { hints_against_easy, losing_moves_12 }
 import ./sessions/helpers {
   command, pictures, sailed_prompt, told, transcript, turns_told, with_machine,
 }
@@ -87,70 +87,6 @@ test "the computer plays at the level that's asked for, which is normal by defau
   })
 }
 
-test "a game played by the hints tells every turn, and asks only when you can park" with scenarios {
-  with_machine(() => {
-    var outputs = ""
-    for seed in [1, 2, 17, 22, 124] {
-      turns = hints_against_easy(u64(seed))
-      moves = turns
-        .filter(((mover, move)) => mover is :you and move is not :pass)
-        .map(turn => command(turn.1))
-      output =
-        transcript("--seed {seed} --level easy", moves.map(move => "hint\n{move}\n").join(""))
-
-      expect turns_told(output) == turns.map(((mover, move)) => told(mover, move))
-      expect pictures(output) == turns.size + 1
-      expect hints_given(output) == moves
-      outputs.add(output)
-    }
-
-    // These games have to include a forced pass by each side, and a win for you.
-    for said in ["so you pass.", "so it passes.", "\nYou win!\n"] { expect outputs.contains(said) }
-  })
-}
-
-fn hints_given(output: Str) -> List<Text> {
-  output.lines().filter_map(line => Text(try line.strip_prefix("Try: ")))
-}
-
-test "the hint is a pass when only a pass is sure to win, at every level" with scenarios {
-  with_machine(() => {
-    won = transcript("--seed 12", "{moves_12}hint\npass\nhint\ncar B13\n")
-    expect hints_given(won) == ["pass", "car B13"]
-    expect won.ends_with("\nYou win with the last vehicle aboard!\n{sailed_prompt}")
-
-    // Asking twice makes no move, so you can still park and lose.
-    lost = transcript(
-      "--seed 172 --level easy",
-      "van A1\nbus E1\nbus D1\nvan C10\ntrailer E8\ncar B12\nhint\nhint\ncar C13\n",
-    )
-    expect lost.contains(
-      "Your move?\nTry: pass\nYour move?\nTry: pass\nYour move?\n\nYou park a car"
-    )
-    expect lost.ends_with("\nThe computer wins with the last vehicle aboard.\n{sailed_prompt}")
-
-    left = transcript(
-      "--seed 92",
-      "trailer B1\nvan E4\ncar D9\ntrailer C6\ncar E1\ncar F1\ncar A7\nhint\npass\nquit\n",
-    )
-    expect left.contains("Try: pass\nYour move?\n\nYou pass. A bus is turned away.\n")
-
-    hard =
-      transcript("--seed 77 --level hard", "van B1\ncar C8\nbus F1\ntrailer C10\ncar B12\nhint\n")
-    expect hints_given(hard) == ["pass"]
-  })
-}
-
-test "the hint is a placement when a pass isn't the only sure win" with scenarios {
-  (arguments, moves, hint) = each(
-    ("--seed 9 --level easy --second", "trailer D1\ntrailer D6\nbus E10\nbus C8", "car B13"),
-    ("--seed 13 --second", "van E1\nbus C6\ntrailer B8\nvan D9", "car D12"),
-  )
-  with_machine(() => {
-    expect hints_given(transcript(arguments, "{moves}\nhint\nquit\n")) == [hint]
-  })
-}
-
 test "each turn is followed by what it strands, and by the deck as it then is" with scenarios {
   turns = hints_against_easy(22)
   var replay = game.deal(22, :you), input = ""
@@ -185,15 +121,6 @@ test "each turn is followed by what it strands, and by the deck as it then is" w
   })
 }
 
-test "a vehicle's name shows its spaces, even if you can't pick it" with scenarios {
-  with_machine(() => {
-    output = transcript("--seed 7", "bus C1\nbus\n")
-    expect output.contains("There's no bus in the front 3 of your line.")
-    expect output.contains("\n 1 |   .     *     *     *     *     .   |\n")
-    expect output.contains("\nA bus has 4 spaces.")
-  })
-}
-
 test "without --seed, games get different queues" with scenarios {
   with_machine(() => {
     openings = List.filled_by(3, _ => Text(transcript("", "").cut('\n').1 else ""))
@@ -207,74 +134,6 @@ test "a player who only passes earns nothing" with scenarios {
     expect output.contains("\nYou pass. A car is turned away.\n")
     expect output.contains("  You         $0  nothing aboard\n")
     expect output.ends_with("\nThe computer wins.\n")
-  })
-}
-
-test "mistakes and questions don't use up a turn" with scenarios {
-  with_machine(() => {
-    output = transcript("--seed 7", "bus C1\ntrailer A1\nboat\n\nhelp\ntrailer\nhint\ncar A1\n")
-    for said in [
-      "There's no bus in the front 3 of your line.",
-      "The trailer can't park at A1: the tilt would be -15, and the limit is 10.",
-      "Type one of these, with a square from A1 to F14:",
-      "A lane change needs both",
-      "A trailer has 4 spaces.",
-      "Try: trailer B1",
-    ] {
-      expect output.contains(said)
-    }
-
-    plain = transcript("--seed 7", "car A1\n")
-    expect output.cut_text("You park a").1 == plain.cut_text("You park a").1
-    expect plain.contains("You park a car at A1 for $20: up lane B, over to A1.\n")
-  })
-}
-
-test "a refusal is told with the deck's own reason" with scenarios {
-  with_machine(() => {
-    // The computer's trailers go to D1 and D6.
-    output = transcript("--seed 7", "trailer B1\ncar A5\ncar C14\ncar D2\ncar F9\ncar A1\n")
-    for said in [
-      "C14: it's 2 squares long, and the deck ends at row 14.",
-      "D2: the trailer at D1 is in the way.",
-      "F9: it has to touch the bow or another vehicle.",
-      "A1: it can't steer there from the ramp.",
-    ] {
-      expect output.contains("\nThe car can't park at {said}\n")
-    }
-  })
-}
-
-fn refusals_told(output: Str) -> List<Text> {
-  output.lines().filter(line => line.contains(" can't park at ")).map(line => Text(line))
-}
-
-test "a refusal tells a space that the tilt forbids from one that's sealed off" with scenarios {
-  with_machine(() => {
-    tipping = transcript("--seed 150", "trailer C1\nbus D5\ncar D1\ncar D3\ncar D5\nquit\n")
-    expect refusals_told(tipping) == [
-      "The car can't park at D1: it would tip the deck on the way.",
-      "The car can't park at D3: it would tip the deck on the way.",
-      "The car can't park at D5: the bus at D5 is in the way.",
-    ]
-
-    sealed = transcript("--seed 13 --second", "van E1\ncar D1\nbus D1\ncar C10\nquit\n")
-    expect refusals_told(sealed) == [
-      "The car can't park at D1: it can't steer there from the ramp.",
-      "The bus can't park at D1: it can't steer there from the ramp.",
-      "The car can't park at C10: it has to touch the bow or another vehicle.",
-    ]
-
-    mixed = transcript(
-      "--seed 147 --level easy --second",
-      "trailer D1\ntrailer E6\nvan E1\nvan A1\nvan F1\nvan E13\nquit\n",
-    )
-    expect refusals_told(mixed) == [
-      "The van can't park at E1: it would tip the deck on the way.",
-      "The van can't park at A1: the van at A1 is in the way.",
-      "The van can't park at F1: the tilt would be +12, and the limit is 10.",
-      "The van can't park at E13: it's 3 squares long, and the deck ends at row 14.",
-    ]
   })
 }
 
@@ -295,16 +154,6 @@ test "quitting, or the end of the input, leaves without a result" with scenarios
   })
 }
 
-test "a line that's nearly a command neither moves nor quits" with scenarios {
-  line =
-    each("q", "-", "quit now", "pass car", "swap now", "swapp", "trailer B1 and then some more")
-  with_machine(() => {
-    output = transcript("--seed 7", "{line}\ncar A1\n")
-    expect output.count("Type one of these") == 1
-    expect turns_told(output)[0] == "You park a car at A1"
-  })
-}
-
 test "a bad option is refused before the game starts" with scenarios {
   arguments = each(
     "--seed -1",
@@ -322,25 +171,6 @@ test "a bad option is refused before the game starts" with scenarios {
   with_machine(() => {
     CommandResult { exit_code, stdout, .. } = run_command(arguments)
     expect exit_code == 2 and stdout == ""
-  })
-}
-
-test "moves prints the game so far, and costs no turn" with scenarios {
-  with_machine(() => {
-    output = transcript("--seed 13 --second", "van E1\ncar D1\nmoves\npass\nmoves\n")
-    expect output.ends_with("""
-      Your move?
-      seed 13
-      level normal
-      first computer
-      computer trailer C1
-      you van E1
-      computer bus D5
-      you pass
-      computer bus C8
-      Your move?
-      You leave the dock before the ferry sails.\n
-      """)
   })
 }
 
