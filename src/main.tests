@@ -1,66 +1,7 @@
-// These tests run the real main on a simulated machine.
+// The options of a new game. The other tests of the whole program are in sessions/, by subject.
 import server/scenarios { CommandResult, run_command }
-import ./ferry { Kind, Space, lane_count, row_count }
 import ./game
-import ./picture
-import ./sessions/games { hints_against_easy, losing_moves_12 }
-import ./sessions/helpers {
-  command, pictures, sailed_prompt, told, transcript, turns_told, with_machine,
-}
-import ./words
-
-// The output of a game that had moves left over, each of which has to be turned down.
-fn up_to_result(output: Str) -> Text {
-  (played, some(rest)) = output.cut_text(sailed_prompt) else panic("the ferry didn't sail")
-  expect rest.replace("The ferry has sailed.\n{sailed_prompt}", "") == ""
-  played
-}
-
-// A player who tries every vehicle in every square, turn after turn, and so is mostly refused.
-fn stubborn_player() -> Text {
-  var tries = ""
-  for kind in Kind.all.reversed() {
-    for row in 0..row_count {
-      for lane in 0..lane_count { tries.add("{kind.name} {Space { lane, row }.name()}\n") }
-    }
-  }
-
-  tries.repeat(10)
-}
-
-// Adds up the fares of the vehicles that are drawn on the last deck with this paint.
-fn fares_in_picture(output: Str, paint: Str) -> Int {
-  rows = output.lines().filter(line => line.slice(2, 4) == " |").last_items(row_count)
-  var total = 0
-  for row in 0..row_count - 1 {
-    for left in 6..42 by 6 {
-      if rows[row + 1][left..left + 3] != paint { continue }
-      total += match rows[row][left..left + 3] {
-        "car" => 20
-        "van" => 40
-        "bus" => 70
-        "trl" => 100
-        else => 0
-      }
-    }
-  }
-
-  total
-}
-
-test "a whole game prints the deck each turn, and totals the fares of what's drawn" with scenarios {
-  arguments = "--seed {each(1, 2, 3)} {each("--level easy", "--second")}"
-  with_machine(() => {
-    output = up_to_result(transcript(arguments, stubborn_player()))
-    turns = output.lines().count(line => line.contains(" for $") or line.ends_with("turned away."))
-    expect turns >= 8 and pictures(output) == turns + 1
-
-    [sails, yours, computers, _] = output.lines().last_items(4) else panic("there's no ending")
-    expect sails == "The ferry sails!"
-    expect yours.words().get(1) == "${fares_in_picture(output, "###")}"
-    expect computers.words().get(1) == "${fares_in_picture(output, ":::")}"
-  })
-}
+import ./sessions/helpers { told, transcript, turns_told, with_machine }
 
 test "you start, unless you give --second" with scenarios {
   with_machine(() => {
@@ -87,53 +28,10 @@ test "the computer plays at the level that's asked for, which is normal by defau
   })
 }
 
-test "each turn is followed by what it strands, and by the deck as it then is" with scenarios {
-  turns = hints_against_easy(22)
-  var replay = game.deal(22, :you), input = ""
-  var expected =
-    "LAST CAR ABOARD (seed 22, easy)\n\n{words.welcome()}\n\n{picture.after_turn(replay)}\n"
-  for (mover, move) in turns {
-    before = replay
-    match move {
-      :park(placement) => {
-        if mover is :you {
-          input.add("{command(move)}\n")
-          expected.add("Your move?\n")
-        }
-
-        replay.park(placement.kind, placement.space)
-        expected.add("\n{words.parked(replay.deck.parked[before.deck.parked.size])}\n")
-        if words.stranded(before, replay) is some(news) { expected.add("{news}\n") }
-      }
-      :pass => {
-        replay.pass()
-        expected.add("\n{words.passing(before)}\n")
-      }
-    }
-
-    expected.add("{picture.after_turn(replay)}\n")
-  }
-
-  expected.add("\n{words.sailing(replay)}\n{sailed_prompt}")
-  expect expected.contains("That leaves no space for")
-  with_machine(() => {
-    expect transcript("--seed 22 --level easy", input) == expected
-  })
-}
-
 test "without --seed, games get different queues" with scenarios {
   with_machine(() => {
     openings = List.filled_by(3, _ => Text(transcript("", "").cut('\n').1 else ""))
     expect Set.of(openings).size > 1
-  })
-}
-
-test "a player who only passes earns nothing" with scenarios {
-  with_machine(() => {
-    output = up_to_result(transcript("--seed 7", "pass\n".repeat(10)))
-    expect output.contains("\nYou pass. A car is turned away.\n")
-    expect output.contains("  You         $0  nothing aboard\n")
-    expect output.ends_with("\nThe computer wins.\n")
   })
 }
 
@@ -142,15 +40,6 @@ test "the seed that a game prints plays that game again" with scenarios {
     output = transcript("--second", "pass\npass\n")
     seed = output.cut_text("(seed ").1?.cut(',').0 else panic("no seed was printed")
     expect transcript("--second --seed {seed}", "pass\npass\n") == output
-  })
-}
-
-test "quitting, or the end of the input, leaves without a result" with scenarios {
-  input = each("", "quit\npass\n")
-  with_machine(() => {
-    output = transcript("--seed 1", input)
-    expect output.ends_with("Your move?\nYou leave the dock before the ferry sails.\n")
-    expect pictures(output) == 1
   })
 }
 
@@ -171,14 +60,5 @@ test "a bad option is refused before the game starts" with scenarios {
   with_machine(() => {
     CommandResult { exit_code, stdout, .. } = run_command(arguments)
     expect exit_code == 2 and stdout == ""
-  })
-}
-
-test "after sailing, quitting prints nothing, and other lines are turned down" with scenarios {
-  with_machine(() => {
-    ending = transcript("--seed 12", losing_moves_12)
-    expect transcript("--seed 12", "{losing_moves_12}QUIT\nundo\n") == ending
-    expect transcript("--seed 12", "{losing_moves_12}\ncar\ncar A4\nboat\nundo 2\nswap sides\n")
-      == ending + "The ferry has sailed.\n{sailed_prompt}".repeat(6)
   })
 }
