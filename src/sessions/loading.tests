@@ -116,6 +116,18 @@ test "Puzzle.ferry loads as Puzzle, until a save in lower case comes before it" 
   })
 }
 
+test "a bad lower-case file is refused for its own fault, beside a good one as typed"
+    with scenarios {
+  with_machine(() => {
+    write_file("puzzle.ferry", "{heading_12}computer van C1\n")
+    write_file("Puzzle.ferry", heading_12)
+    expect run_command("--load Puzzle", input: "quit\n") == CommandResult {
+      exit_code: 1,
+      stderr: "last-car-aboard: puzzle.ferry: line 4: It's your turn.\n",
+    }
+  })
+}
+
 test "--load takes the lower-case file if there is one, or else the one as typed" with scenarios {
   typed = each("Puzzle", "-AZ-09", "aZ".repeat(16))
   (lower_state, typed_state) = (each(FileState.all), each(FileState.all))
@@ -150,6 +162,9 @@ test "a refused file is named on standard error, with its first bad line and why
         + "you trailer C1\ncomputer car B1\nyou bus D5\ncomputer bus F1\nyou car D1\nnonsense\n",
     )
     write_file("short.ferry", "seed 1\nlevel easy\n")
+    write_file("blank.ferry", "seed 12\nlevel normal\n\n")
+    write_file("twice.ferry", "{heading_12}sides swapped\n\nsides swapped\n")
+    write_file("early.ferry", "{heading_12}you van C1\ncomputer bus D1")
     write_file("binary.ferry", concat(["seed 1\nlevel easy\nfirst you", [0xff]]))
     write_file("folder.ferry/x", "")
 
@@ -157,6 +172,9 @@ test "a refused file is named on standard error, with its first bad line and why
       ("idle", "line 6: The computer can't pass while it has a placement."),
       ("tipped", "line 8: The car can't park at D1: it would tip the deck on the way."),
       ("short", "It ends too soon. Expected `first you` or `first computer`."),
+      ("blank", "It ends too soon. Expected `first you` or `first computer`."),
+      ("twice", "line 6: Expected a turn, such as `you van C1` or `computer pass`."),
+      ("early", "line 5: There's no bus in the front 3 of the computer's line."),
       ("binary", "line 3: Expected `first you` or `first computer`."),
       ("folder", "it's a folder"),
       ("missing", "no such file or folder"),

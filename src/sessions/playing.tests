@@ -5,7 +5,7 @@ import /src/game
 import /src/picture
 import /src/words
 import ./games { hints_against_easy, losing_moves_12 }
-import ./helpers { command, opening, pictures, sailed_prompt, transcript, with_machine }
+import ./helpers { answers, command, opening, pictures, sailed_prompt, transcript, with_machine }
 
 // The output of a game that had moves left over, each of which has to be turned down.
 fn up_to_result(output: Str) -> Text {
@@ -117,5 +117,22 @@ test "after sailing, quitting prints nothing, and other lines are turned down" w
     expect transcript("--seed 12", "{losing_moves_12}QUIT\nundo\n") == ending
     expect transcript("--seed 12", "{losing_moves_12}\ncar\ncar A4\nboat\nundo 2\nswap sides\n")
       == ending + "The ferry has sailed.\n{sailed_prompt}".repeat(6)
+  })
+}
+
+test "if you only pass, easy gets its whole line aboard, and your spare pass is turned down"
+    with scenarios {
+  with_machine(() => {
+    said = answers("--seed 7 --level easy", "pass\n".repeat(10) + "\ncar\nquit\n")
+    expect said[9].contains("\nThat leaves no space for your bus.\n")
+    expect said[9].contains("\nYour front 3 have no space, so you pass. A bus is turned away.\n")
+    expect said[9].ends_with("""
+      The ferry sails!
+        You         $0  nothing aboard
+        Computer  $500  4 cars, 2 vans, 2 buses, 2 trailers
+      The computer wins.
+      {sailed_prompt}
+      """)
+    expect said[10..].join("") == "The ferry has sailed.\n{sailed_prompt}".repeat(3)
   })
 }

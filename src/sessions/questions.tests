@@ -1,7 +1,9 @@
 // What you can ask for without using a turn: a hint, a vehicle's spaces and the record.
 import server/scenarios
 import ./games { hints_against_easy, moves_12 }
-import ./helpers { command, pictures, sailed_prompt, told, transcript, turns_told, with_machine }
+import ./helpers {
+  answers, command, opening, pictures, sailed_prompt, told, transcript, turns_told, with_machine,
+}
 
 fn hints_given(output: Str) -> List<Text> {
   output.lines().filter_map(line => Text(try line.strip_prefix("Try: ")))
@@ -92,5 +94,37 @@ test "moves prints the game so far, and costs no turn" with scenarios {
       Your move?
       You leave the dock before the ferry sails.\n
       """)
+  })
+}
+
+test "a vehicle's spaces follow the deck, and asking for them uses no turn" with scenarios {
+  with_machine(() => {
+    said = answers("--seed 7", "bus C1\nbus\ntrailer B1\nTRL\ncar A5\ncar\nquit\n")
+    expect said[1] == "There's no bus in the front 3 of your line.\n"
+    for (at, kind, spaces) in [(2, "bus", 4), (4, "trailer", 12), (6, "car", 24)] {
+      expect said[at].ends_with("\nA {kind} has {spaces} spaces. Its nose can go on a *.\n")
+      expect said[at].count("  *  ") == spaces and pictures(said[at]) == 1
+    }
+
+    expect said[4].contains("\n 1 |   .   /trl\\   *   /trl\\   *     *   |\n")
+    expect said[5].starts_with("\nYou park a car at A5 for $20: up lane B, over to A6.\n")
+
+    // The car has sealed off A1 to A4.
+    expect said[6].contains("\n 1 |   .   /trl\\   *   /trl\\   *     *   |\n")
+    expect said[6].contains("\n 7 |   *     .     *   |:::|   *     .   |")
+  })
+}
+
+test "the largest seed has a hint and a record, after hard has started" with scenarios {
+  set_time_limit(120s)
+
+  with_machine(() => {
+    said = answers("--seed 18446744073709551615 --level hard --second", "hint\nmoves\nquit\n")
+    expect said[0].starts_with(opening("seed 18446744073709551615, hard"))
+    expect said[1..] == [
+      "Try: bus C1\n",
+      "seed 18446744073709551615\nlevel hard\nfirst computer\ncomputer van B1\n",
+      "You leave the dock before the ferry sails.\n",
+    ]
   })
 }

@@ -1,8 +1,10 @@
 // `swap`: the same deal, from the other side.
-import server/scenarios { write_file }
+import server/scenarios { read_file, write_file }
 import /src/game
 import /src/picture
-import ./helpers { answers, last_picture, nothing_to_undo, sailed_prompt, transcript, with_machine }
+import ./helpers {
+  answers, last_picture, not_saved, nothing_to_undo, sailed_prompt, transcript, with_machine,
+}
 
 const swap_notice = "\nYou swap sides and start again.\n"
 
@@ -86,5 +88,19 @@ test "a swap in a loaded game goes back to its deal, at its level" with scenario
     expect said[4]
       == "seed 27869\nlevel easy\nfirst computer\nsides swapped\n"
         + "computer trailer B1\nyou trailer D1\ncomputer bus F1\n"
+  })
+}
+
+test "a swapped game that's loaded undoes, keeps its file and swaps back" with scenarios {
+  turns = "computer trailer B1\nyou car D1\ncomputer van F1\n"
+  file = "seed 1750\nlevel normal\nfirst computer\n\n Sides  SWAPPED\n{turns}".replace("\n", "\r\n")
+  with_machine(() => {
+    write_file("back.ferry", file)
+    said = answers("--load back", "moves\nundo\nundo\nsave back\nswap\nmoves\nquit\n")
+    expect said[1] == "seed 1750\nlevel normal\nfirst computer\nsides swapped\n{turns}"
+    expect said[2].starts_with("\nYou take back car D1.\n") and said[3] == nothing_to_undo
+    expect said[4] == not_saved("back") and read_file("back.ferry") == file
+    expect said[5] == "{swap_notice}{picture.after_turn(game.deal(1750, :you))}\n"
+    expect said[6] == "seed 1750\nlevel normal\nfirst you\n"
   })
 }
