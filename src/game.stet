@@ -13,7 +13,7 @@ pub const front_size = 3
 
 pub data Placement { kind: Kind, space: Space }
 pub type Move = park(Placement) | pass
-pub type NotAtFront { pub kind: Kind }
+pub type Refusal = not_at_front(Kind) | obstacle(Obstacle)
 
 pub type Game {
   pub readonly deck: Deck = Deck(),
@@ -156,8 +156,8 @@ pub fn Game.park(edit self, kind: Kind, space: Space) {
   }
 
   // The reason for a refusal is true.
-  claim if fails NotAtFront(refused) { refused.kind == kind and not @is_at_front(kind) }
-  claim if fails Obstacle(reason) { reason.is_true(@deck.parked, kind, space) }
+  claim if fails Refusal.not_at_front(refused) { refused == kind and not @is_at_front(kind) }
+  claim if fails Refusal.obstacle(reason) { reason.is_true(@deck.parked, kind, space) }
 
   // The mover earns that vehicle's fare, and it leaves the line, so it can't earn another.
   claim if succeeds {
@@ -177,8 +177,8 @@ pub fn Game.park(edit self, kind: Kind, space: Space) {
       and @line(@mover) == (old self).line(@mover)
   }
 
-  position = @front(@mover).find(kind) else fail NotAtFront { kind }
-  @deck.park(kind, @mover, space)
+  position = @front(@mover).find(kind) else fail Refusal.not_at_front(kind)
+  @deck.park(kind, @mover, space) catch obstacle { fail Refusal.obstacle(obstacle) }
   @leave_line(position)
   @mover = @mover.rival()
 }

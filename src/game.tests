@@ -1,4 +1,3 @@
-import ./deck { Obstacle }
 import ./samples { at }
 
 test "a seed deals the same queue each time, and both lines get the whole fleet" (seed: u64) {
@@ -26,8 +25,8 @@ test "seeds differ, and so do the two lines" {
 
 test "only the front three can be picked, and the rest move up" {
   var game = Game([:car, :van, :car, :bus], [:car], :you)
-  expect game.park(:bus, at("C1")) fails NotAtFront { kind: :bus }
-  expect game.park(:car, at("C7")) fails Obstacle.not_lashed
+  expect game.park(:bus, at("C1")) fails Refusal.not_at_front(:bus)
+  expect game.park(:car, at("C7")) fails Refusal.obstacle(:not_lashed)
   expect game.mover == :you
 
   game.park(:car, at("C1"))

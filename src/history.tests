@@ -1,11 +1,10 @@
-import ./deck { Obstacle }
 import ./samples { at, random_histories }
 
 test "each turn is recorded with the game before it, and a refusal isn't" {
   var history = History(Setup { seed: 12, level: :normal, first: :you })
   history.pass()
   passed = history.game
-  expect history.park(:van, at("C7")) fails Obstacle.not_lashed
+  expect history.park(:van, at("C7")) fails game.Refusal.obstacle(:not_lashed)
   history.park(:van, at("C1"))
 
   expect history.turns == [

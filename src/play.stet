@@ -2,9 +2,8 @@
 import io
 import ./commands
 import ./computer
-import ./deck { Obstacle }
 import ./ferry { Kind, Space }
-import ./game { Game, Move, NotAtFront, Placement }
+import ./game { Game, Move, Placement }
 import ./hints
 import ./history { History }
 import ./picture
@@ -329,11 +328,7 @@ fn obey(edit history: History, stage: Stage, line: Str) -> Reply {
 
 fn try_parking(edit history: History, kind: Kind, space: Space) -> Reply {
   park(edit history, kind, space) catch refusal {
-    Console.print(match refusal {
-      NotAtFront(_) => words.not_at_front(kind, :you)
-      Obstacle(obstacle) => words.refusal(kind, space, obstacle)
-    })
-
+    Console.print(words.refusal(:you, kind, space, refusal))
     return :ask_again
   }
 

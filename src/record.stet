@@ -1,9 +1,8 @@
 // A game as text: three lines of heading, a fourth if it's swapped, and then a line for each turn.
 import ./commands
 import ./computer { Level }
-import ./deck { Obstacle }
 import ./ferry { Deckhand }
-import ./game { Game, Move, NotAtFront, Placement }
+import ./game { Game, Move, Placement }
 import ./history { History, Setup }
 import ./words
 
@@ -109,12 +108,7 @@ fn replay(edit history: History, mover: Deckhand, move: Move) {
 
   match move {
     :park(Placement { kind, space }) => history.park(kind, space) catch refusal {
-      reason = match refusal {
-        NotAtFront(_) => words.not_at_front(kind, mover)
-        Obstacle(obstacle) => words.refusal(kind, space, obstacle)
-      }
-
-      fail IllegalTurn { reason }
+      fail IllegalTurn { reason: words.refusal(mover, kind, space, refusal) }
     }
     :pass => {
       if mover is :computer and not history.game.placements().is_empty() {

@@ -2,7 +2,7 @@
 import unicode
 import ./deck { Obstacle }
 import ./ferry { Deckhand, Kind, Parked, Space, lane_name, max_tilt, row_count }
-import ./game { Game, Move, front_size }
+import ./game { Game, Move, Refusal, front_size }
 import ./picture { signed }
 
 pub const commands = """
@@ -49,12 +49,19 @@ pub fn welcome() -> Text { [goal, vehicle_table(), commands].join("\n\n") }
 
 pub fn help() -> Text { [goal, vehicle_table(), details, commands].join("\n\n") }
 
-pub fn not_at_front(kind: Kind, hand: Deckhand) -> Text {
+pub fn refusal(hand: Deckhand, kind: Kind, space: Space, why: Refusal) -> Text {
+  match why {
+    :not_at_front(_) => not_at_front(kind, hand)
+    :obstacle(obstacle) => cannot_park(kind, space, obstacle)
+  }
+}
+
+fn not_at_front(kind: Kind, hand: Deckhand) -> Text {
   whose = if hand is :you { "your" } else { "the computer's" }
   "There's no {kind.name} in the front {front_size} of {whose} line."
 }
 
-pub fn refusal(kind: Kind, space: Space, obstacle: Obstacle) -> Text {
+fn cannot_park(kind: Kind, space: Space, obstacle: Obstacle) -> Text {
   reason = match obstacle {
     :overhangs => "it's {kind.length} squares long, and the deck ends at row {row_count}"
     :taken(other, nose) => "the {other.name} at {nose.name()} is in the way"

@@ -76,13 +76,13 @@ test "each refusal says what's wrong" {
     (Obstacle.tips_on_the_way, "it would tip the deck on the way"),
     (Obstacle.sealed_off, "it can't steer there from the ramp"),
   )
-  expect refusal(:bus, at("C12"), obstacle) == "The bus can't park at C12: {reason}."
+  expect cannot_park(:bus, at("C12"), obstacle) == "The bus can't park at C12: {reason}."
 }
 
 // What you're told if this placement is refused.
 fn told_of(game: Game, kind: Kind, space: Space) -> Text? {
   var deck = copy game.deck
-  deck.park(kind, :you, space) catch obstacle { return refusal(kind, space, obstacle) }
+  deck.park(kind, :you, space) catch obstacle { return cannot_park(kind, space, obstacle) }
   none
 }
 
