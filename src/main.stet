@@ -6,6 +6,7 @@ import ./computer { Level }
 import ./history { History, Setup }
 import ./play
 import ./saves
+import ./words
 
 // A packing duel on a ferry deck, against the computer. Type help in the game for the rules.
 data Options {
@@ -56,7 +57,7 @@ fn main() -> u8 {
     new_game(options)
   }
 
-  Console.print("LAST CAR ABOARD (seed {history.setup.seed}, {history.setup.level.name})\n")
+  Console.print("{words.title(history.setup)}\n")
   play.run(history)
   0
 }

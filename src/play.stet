@@ -13,9 +13,9 @@ import ./words
 
 type Reply = moved | took_back | swapped | ask_again | quit
 
-table Stage | prompt: Str {
-  loading   | "Your move?"
-  sailed    | "Undo, swap, save or quit?"
+table Stage      | prompt: Str {
+  before_sailing | words.your_move_prompt
+  sailed         | words.sailed_prompt
 }
 
 // It has no clock and no random numbers, so the same deal, level and input give the same game.
@@ -179,8 +179,8 @@ fn your_turn(edit history: History, edit input: io.Reader) -> Reply {
     return :moved
   }
 
-  reply = ask(edit history, :loading, edit input)
-  if reply is :quit { Console.print("You leave the dock before the ferry sails.") }
+  reply = ask(edit history, :before_sailing, edit input)
+  if reply is :quit { Console.print(words.leaving) }
   reply
 }
 
@@ -227,7 +227,7 @@ fn ask(edit history: History, stage: Stage, edit input: io.Reader) -> Reply {
   }
 
   claim if succeeds and result is :moved {
-    stage is :loading and any move: Move { history.follows(old history, move) }
+    stage is :before_sailing and any move: Move { history.follows(old history, move) }
   }
 
   // What's obeyed is the line that you typed. Another is read only if that one changed nothing and
@@ -266,7 +266,8 @@ fn obey(edit history: History, stage: Stage, line: Str) -> Reply {
       } else {
         result is :ask_again
       }
-      some(:pass) if stage is :loading => result is :moved and history.follows(old history, :pass)
+      some(:pass) if stage is :before_sailing =>
+        result is :moved and history.follows(old history, :pass)
       some(:undo) => if (old history).can_undo() {
         result is :took_back and history.undoes(old history)
       } else {
@@ -293,12 +294,12 @@ fn obey(edit history: History, stage: Stage, line: Str) -> Reply {
 
   parsed = commands.parse(line)
   if stage is :sailed and parsed?.works_after_sailing() != true {
-    Console.print("The ferry has sailed.")
+    Console.print(words.has_sailed)
     return :ask_again
   }
 
   command = parsed else {
-    Console.print("Type one of these, with a square from A1 to F14:\n{words.commands}")
+    Console.print(words.not_a_command)
     return :ask_again
   }
 
@@ -311,7 +312,7 @@ fn obey(edit history: History, stage: Stage, line: Str) -> Reply {
     :undo => return undo(edit history)
     :swap => {
       history.swap()
-      Console.print("\nYou swap sides and start again.")
+      Console.print("\n{words.swapped}")
       return :swapped
     }
     :quit => return :quit
@@ -362,7 +363,7 @@ fn pass(edit history: History) {
 
 fn undo(edit history: History) -> Reply {
   move = history.undo() else {
-    Console.print("There's nothing to take back.")
+    Console.print(words.nothing_to_undo)
     return :ask_again
   }
 
@@ -373,15 +374,14 @@ fn undo(edit history: History) -> Reply {
 fn save(name: saves.Name, history: History, mode: saves.Mode) {
   saves.save(name, history, mode) catch e {
     Console.print(match e {
-      saves.WouldLose(_) => "Not saved, as that would lose what's in {name}.ferry. "
-        + "To replace it, type: save {name} anyway"
-      io.Error(_) => "Couldn't save {name}.ferry."
+      saves.WouldLose(_) => words.save_would_lose(name)
+      io.Error(_) => words.save_failed(name)
     })
 
     return
   }
 
-  Console.print("Saved {name}.ferry. Go on later with --load {name}.")
+  Console.print(words.saved(name))
 }
 
 // This works for any vehicle, so that you can see where the computer's could go too.

@@ -99,7 +99,7 @@ fn replay(edit history: History, mover: Deckhand, move: Move) {
   claim succeeds == (not before.is_over() and mover == before.mover and before.permits(move))
   claim if succeeds { history.follows(old history, move) }
 
-  if history.game.has_sailed() { fail IllegalTurn { reason: "The ferry has sailed." } }
+  if history.game.has_sailed() { fail IllegalTurn { reason: words.has_sailed } }
   if mover != history.game.mover {
     fail IllegalTurn {
       reason: if mover is :you { "It's the computer's turn." } else { "It's your turn." },

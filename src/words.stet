@@ -1,11 +1,20 @@
-// What the program says, apart from the picture.
+// The prompts and messages of a game. The picture is in picture.stet. What's said of a bad option,
+// name or file is beside the code that checks it.
 import unicode
 import ./deck { Obstacle }
 import ./ferry { Deckhand, Kind, Parked, Space, lane_name, max_tilt, row_count }
 import ./game { Game, Move, Refusal, front_size }
+import ./history { Setup }
 import ./picture { signed }
 
-pub const commands = """
+pub const your_move_prompt = "Your move?"
+pub const sailed_prompt = "Undo, swap, save or quit?"
+pub const has_sailed = "The ferry has sailed."
+pub const leaving = "You leave the dock before the ferry sails."
+pub const nothing_to_undo = "There's nothing to take back."
+pub const swapped = "You swap sides and start again."
+
+const commands = """
   bus C1   park your bus with its nose at C1
   bus      show where your bus can park
   pass     turn away the first vehicle in your line
@@ -45,9 +54,13 @@ const details = """
   On the deck, ### is yours, ::: is the computer's, and ^ marks the last drive.
   """
 
+pub fn title(setup: Setup) -> Text { "LAST CAR ABOARD (seed {setup.seed}, {setup.level.name})" }
+
 pub fn welcome() -> Text { [goal, vehicle_table(), commands].join("\n\n") }
 
 pub fn help() -> Text { [goal, vehicle_table(), details, commands].join("\n\n") }
+
+pub const not_a_command = "Type one of these, with a square from A1 to F14:\n{commands}"
 
 pub fn refusal(hand: Deckhand, kind: Kind, space: Space, why: Refusal) -> Text {
   match why {
@@ -92,6 +105,14 @@ pub fn hint(move: Move) -> Text { "Try: {command(move)}" }
 pub fn taken_back(move: Move) -> Text {
   if move is :pass { "You take back your pass." } else { "You take back {command(move)}." }
 }
+
+pub fn saved(name: Str) -> Text { "Saved {name}.ferry. Go on later with --load {name}." }
+
+pub fn save_would_lose(name: Str) -> Text {
+  "Not saved, as that would lose what's in {name}.ferry. To replace it, type: save {name} anyway"
+}
+
+pub fn save_failed(name: Str) -> Text { "Couldn't save {name}.ferry." }
 
 pub fn parked(vehicle: Parked) -> Text {
   who = if vehicle.owner is :you { "You park" } else { "The computer parks" }
