@@ -11,7 +11,19 @@ import ./record
 import ./saves
 import ./words
 
-type Reply = moved | took_back | swapped | ask_again | quit
+// What ends a turn, or the wait after sailing.
+type Reply = moved(Move) | took_back | swapped | quit
+
+// Whether this reply is all that happened between the two histories. Each function that passes a
+// reply on claims this, since its caller's proof rests on it.
+spec fn Reply.explains(self, before: History, after: History) -> Bool {
+  match self {
+    :moved(move) => after.follows(before, move)
+    :took_back => after.undoes(before)
+    :swapped => after.swaps(before)
+    :quit => identical(after, before)
+  }
+}
 
 table Stage      | prompt: Str {
   before_sailing | words.your_move_prompt
@@ -103,16 +115,20 @@ fn take_turn(edit history: History, edit input: io.Reader) -> Reply {
       or (any after_sailing(left, _) returned reply {
         reply == result and identical(history, left)
       })
-      or (any computer_turn(left) returned _ { result is :moved and identical(history, left) })
+      or (any computer_turn(left) returned move {
+        result == :moved(move) and identical(history, left)
+      })
+  }
+
+  claim if succeeds {
+    result.explains(old history, history)
+  } else {
+    identical(history, old history)
   }
 
   // Each move brings the end nearer, whatever has been taken back.
-  claim if succeeds and result is :moved { turns_left(history.game) < turns_left(old history.game) }
-
-  claim if succeeds and result is :swapped {
-    history.swaps(old history)
-  } else {
-    history.setup == old history.setup
+  claim if succeeds and result is :moved(_) {
+    turns_left(history.game) < turns_left(old history.game)
   }
 
   claim fails == (io.Reader.read_line failed _)
@@ -120,27 +136,28 @@ fn take_turn(edit history: History, edit input: io.Reader) -> Reply {
 
   if history.game.has_sailed() { return after_sailing(edit history, edit input) }
   if history.game.mover is :you { return your_turn(edit history, edit input) }
-  computer_turn(edit history)
-  :moved
+  :moved(computer_turn(edit history))
 }
 
-fn computer_turn(edit history: History) {
+fn computer_turn(edit history: History) -> Move {
   proved require history.game.mover is :computer and not history.game.is_over()
 
   claim before computer.choose(seen, asked) {
     identical(seen, old history.game) and asked == old history.setup.level
   }
 
-  claim any computer.choose returned move { history.follows(old history, move) }
-  claim any move: Move { history.follows(old history, move) }
+  claim computer.choose returned result and history.follows(old history, result)
 
   flush_before_search()
-  match computer.choose(history.game, history.setup.level) {
+  move = computer.choose(history.game, history.setup.level)
+  match move {
     :park(placement) => park(edit history, placement.kind, placement.space) catch _ {
       panic("the computer chooses only placements that the game allows")
     }
     :pass => pass(edit history)
   }
+
+  move
 }
 
 // A search can take seconds, and a pipe or a file gets nothing that's printed until a flush.
@@ -151,32 +168,23 @@ fn flush_before_search() {
 fn your_turn(edit history: History, edit input: io.Reader) -> Reply {
   proved require history.game.mover is :you and not history.game.is_over()
 
-  // A pass is made for you only if you have nothing that can park. Otherwise nothing changes but by
-  // the one command that moves, undoes or swaps.
+  claim if succeeds { result.explains(old history, history) }
+
+  // A pass is made for you only if you have nothing that can park. Any other move is a command's.
   claim before obey(now, _, _) { identical(now, old history) }
   claim if succeeds {
     if (old history.game).is_stuck() {
-      result is :moved and history.follows(old history, :pass)
-    } else if result is :moved {
-      any obey(left, _, _) returned :moved { identical(history, left) }
-    } else if result is :took_back {
-      history.undoes(old history)
-    } else if result is :swapped {
-      history.swaps(old history)
+      result == :moved(:pass)
     } else {
-      result is :quit and identical(history, old history)
+      any ask(left, _, _) returned reply { reply == result and identical(history, left) }
     }
-  }
-
-  claim if succeeds and result is :moved {
-    any move: Move { history.follows(old history, move) }
   }
 
   claim if succeeds { (result is :quit) == (ask returned :quit) }
 
   if history.game.placements().is_empty() {
     pass(edit history)
-    return :moved
+    return :moved(:pass)
   }
 
   reply = ask(edit history, :before_sailing, edit input)
@@ -189,13 +197,7 @@ fn after_sailing(edit history: History, edit input: io.Reader) -> Reply {
 
   // Only an undo or a swap can change a game that has sailed.
   claim if succeeds {
-    if result is :took_back {
-      history.undoes(old history)
-    } else if result is :swapped {
-      history.swaps(old history)
-    } else {
-      result is :quit and identical(history, old history)
-    }
+    result is not :moved(_) and result.explains(old history, history)
   }
 
   claim if succeeds { ask returned result }
@@ -215,19 +217,15 @@ fn ask(edit history: History, stage: Stage, edit input: io.Reader) -> Reply {
 
   // Nothing changes but by the one command that moves, undoes or swaps.
   claim before obey(now, _, _) { identical(now, old history) }
-  claim if fails { identical(history, old history) }
   claim if succeeds {
-    match result {
-      :moved => any obey(left, _, _) returned :moved { identical(history, left) }
-      :took_back => history.undoes(old history)
-      :swapped => history.swaps(old history)
-      :quit => identical(history, old history)
-      :ask_again => false
-    }
+    result.explains(old history, history)
+  } else {
+    identical(history, old history)
   }
 
-  claim if succeeds and result is :moved {
-    stage is :before_sailing and any move: Move { history.follows(old history, move) }
+  claim if succeeds and result is :moved(_) {
+    stage is :before_sailing
+      and any obey(left, _, _) returned some(reply) { reply == result and identical(history, left) }
   }
 
   // What's obeyed is the line that you typed. Another is read only if that one changed nothing and
@@ -237,11 +235,11 @@ fn ask(edit history: History, stage: Stage, edit input: io.Reader) -> Reply {
   }
 
   claim before io.Reader.read_line(_, _) {
-    after io.Reader.read_line(_, _) returned _ { last obey returned :ask_again }
+    after io.Reader.read_line(_, _) returned _ { last obey returned none }
   }
 
   claim if succeeds {
-    (result is :quit) == (obey returned :quit or io.Reader.read_line returned none)
+    (result is :quit) == (obey returned some(:quit) or io.Reader.read_line returned none)
   }
 
   claim fails == (io.Reader.read_line failed _)
@@ -249,42 +247,36 @@ fn ask(edit history: History, stage: Stage, edit input: io.Reader) -> Reply {
   loop {
     Console.print(stage.prompt)
     line = input.read_line() else return :quit
-    reply = obey(edit history, stage, line.utf8_lossy())
-    if reply is not :ask_again { return reply }
+    if obey(edit history, stage, line.utf8_lossy()) is some(reply) { return reply }
   }
 }
 
-fn obey(edit history: History, stage: Stage, line: Str) -> Reply {
+// Answers one line. There's no reply if you have to be asked again.
+fn obey(edit history: History, stage: Stage, line: Str) -> Reply? {
   proved require stage.suits(history.game)
 
   // You move exactly when you ask for an allowed placement or a pass before sailing, and it's that
   // move.
   claim if succeeds {
     match commands.parse(line) {
-      some(:park(kind, space)) => if (old history.game).allows(kind, space) {
-        result is :moved and history.follows(old history, :park(Placement { kind, space }))
-      } else {
-        result is :ask_again
-      }
-      some(:pass) if stage is :before_sailing =>
-        result is :moved and history.follows(old history, :pass)
-      some(:undo) => if (old history).can_undo() {
-        result is :took_back and history.undoes(old history)
-      } else {
-        result is :ask_again
-      }
-      some(:swap) => result is :swapped and history.swaps(old history)
-      some(:quit) => result is :quit
-      else => result is :ask_again
+      some(:park(kind, space)) if (old history.game).allows(kind, space) =>
+        result == :moved(:park(Placement { kind, space }))
+      some(:pass) if stage is :before_sailing => result == :moved(:pass)
+      some(:undo) if (old history).can_undo() => result == :took_back
+      some(:swap) => result == :swapped
+      some(:quit) => result == :quit
+      else => result is none
     }
   }
 
-  claim if succeeds and result is :moved {
-    any move: Move { history.follows(old history, move) }
-  }
-
   // A mistake or a question costs you nothing.
-  claim if succeeds and result is :ask_again | :quit { identical(history, old history) }
+  claim if succeeds {
+    if result is some(reply) {
+      reply.explains(old history, history)
+    } else {
+      identical(history, old history)
+    }
+  }
 
   // Nothing is saved but this game, when you ask, under the name that you gave, and with `anyway`
   // only if you said so.
@@ -295,19 +287,19 @@ fn obey(edit history: History, stage: Stage, line: Str) -> Reply {
   parsed = commands.parse(line)
   if stage is :sailed and parsed?.works_after_sailing() != true {
     Console.print(words.has_sailed)
-    return :ask_again
+    return none
   }
 
   command = parsed else {
     Console.print(words.not_a_command)
-    return :ask_again
+    return none
   }
 
   match command {
     :park(kind, space) => return try_parking(edit history, kind, space)
     :pass => {
       pass(edit history)
-      return :moved
+      return :moved(:pass)
     }
     :undo => return undo(edit history)
     :swap => {
@@ -324,16 +316,16 @@ fn obey(edit history: History, stage: Stage, line: Str) -> Reply {
     :help => Console.print(words.help())
   }
 
-  :ask_again
+  none
 }
 
-fn try_parking(edit history: History, kind: Kind, space: Space) -> Reply {
+fn try_parking(edit history: History, kind: Kind, space: Space) -> Reply? {
   park(edit history, kind, space) catch refusal {
     Console.print(words.refusal(:you, kind, space, refusal))
-    return :ask_again
+    return none
   }
 
-  :moved
+  :moved(:park(Placement { kind, space }))
 }
 
 fn park(edit history: History, kind: Kind, space: Space) {
@@ -361,10 +353,10 @@ fn pass(edit history: History) {
   history.pass()
 }
 
-fn undo(edit history: History) -> Reply {
+fn undo(edit history: History) -> Reply? {
   move = history.undo() else {
     Console.print(words.nothing_to_undo)
-    return :ask_again
+    return none
   }
 
   Console.print("\n{words.taken_back(move)}")
