@@ -1,4 +1,5 @@
 import system { FakeStdin }
+import ./ferry { Space }
 import ./history { Setup }
 
 // Standard output as it is in a pipe or a file, which gets what's printed only at a flush.
