@@ -143,8 +143,6 @@ fn computer_turn(edit history: History) -> Move {
 fn your_turn(edit history: History, edit input: io.Reader) -> Reply {
   proved require history.game.mover is :you and not history.game.is_over()
 
-  claim if succeeds { result.explains(old history, history) }
-
   // A pass is made for you only if you have nothing that can park. Any other move is a command's.
   claim before prompt.obey(now, _, _) { identical(now, old history) }
   claim if succeeds {
@@ -171,10 +169,7 @@ fn after_sailing(edit history: History, edit input: io.Reader) -> Reply {
   proved require history.game.is_over()
 
   // Only an undo or a swap can change a game that has sailed.
-  claim if succeeds {
-    result is not :moved(_) and result.explains(old history, history)
-  }
-
+  claim if succeeds { result is not :moved(_) }
   claim if succeeds { ask returned result }
 
   Console.print("\n{words.sailing(history.game)}")

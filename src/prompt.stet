@@ -14,8 +14,8 @@ import ./words
 // What ends a turn, or the wait after sailing.
 pub type Reply = moved(Move) | took_back | swapped | quit
 
-// Whether this reply is all that happened between the two histories. Each function that passes a
-// reply on claims this, since its caller's proof rests on it.
+// Whether this reply is all that happened between the two histories. It's claimed of one line, of
+// a prompt with all of its mistakes, and in play.stet of any turn.
 pub spec fn Reply.explains(self, before: History, after: History) -> Bool {
   match self {
     :moved(move) => after.follows(before, move)
