@@ -33,15 +33,9 @@ pub fn parse(written: Str) -> History {
   claim never uses computer.choose
 
   lower = written.lower_ascii()
-  var lines = Lines { rest: lower.trim_prefix("\u{feff}") }
+  var lines = Lines(lower.trim_prefix("\u{feff}"))
   var history = History(parse_heading(edit lines))
-  while lines.next() is some(line) {
-    is_fourth_line = history.turns.is_empty() and not history.setup.is_swapped
-    if is_fourth_line and says_sides_swapped(line) {
-      history = History(Setup { ..history.setup, is_swapped: true })
-      continue
-    }
-
+  while lines.current is some(line) {
     (mover, move) = parse_turn(line)
       else fail lines.fault("Expected a turn, such as `you van C1` or `computer pass`.")
     may_be_cut_short =
@@ -52,24 +46,22 @@ pub fn parse(written: Str) -> History {
     if may_be_cut_short {
       fail lines.fault("This line may be cut short. If it's whole, add a line break after it.")
     }
+
+    lines.advance()
   }
 
   history
 }
 
 fn parse_heading(edit lines: Lines) -> Setup {
-  seed = lines.value_of("seed", word => word.to_u64())
+  seed = lines.accept("seed", word => word.to_u64())
     else fail lines.fault("Expected `seed` and a number from 0 to {u64.max_value()}.")
-  level = lines.value_of("level", word => Level.from_name(word))
+  level = lines.accept("level", word => Level.from_name(word))
     else fail lines.fault("Expected `level easy`, `level normal` or `level hard`.")
-  first = lines.value_of("first", word => Deckhand.from_name(word))
+  first = lines.accept("first", word => Deckhand.from_name(word))
     else fail lines.fault("Expected `first you` or `first computer`.")
-  Setup { seed, level, first }
-}
-
-// It doesn't list the words, since a line can be of any length.
-fn says_sides_swapped(line: Str) -> Bool {
-  line.words().get(0) == "sides" and line.words().get(1) == "swapped" and line.words().count() == 2
+  swapped = lines.accept("sides", word => if word == "swapped" { true } else { none })
+  Setup { seed, level, first, is_swapped: swapped else false }
 }
 
 fn parse_turn(line: Str) -> (Deckhand, Move)? {
@@ -120,28 +112,42 @@ fn replay(edit history: History, mover: Deckhand, move: Move) {
   }
 }
 
-// The lines that aren't blank. `count` is how many have been read, blank or not.
-type Lines { rest: Str, count: Size = 0, has_ended: Bool = false }
+// A place among the lines that aren't blank. `current` is none at the end, and `number` counts the
+// blank ones too. It never goes back, so even a long run of blank lines is read only once.
+type Lines { current: Str? = none, number: Size = 0, rest: Str }
 
-fn Lines.next(edit self) -> Str? {
+fn Lines.new(written: Str) -> Lines {
+  var lines = Lines { rest: written }
+  lines.advance()
+  lines
+}
+
+fn Lines.advance(edit self) {
   while not @rest.is_empty() {
     (line, rest) = @rest.cut('\n')
     @rest = rest else ""
-    @count += 1
-    if not line.is_blank() { return line }
+    @number += 1
+    if not line.is_blank() {
+      @current = line
+      return
+    }
   }
 
-  @has_ended = true
-  none
+  @current = none
 }
 
-// Reads the next line as this key and one word.
-fn Lines.value_of<T: Plain>(edit self, key: Str, parse_word: fn(Str) -> T?) -> T? {
-  line = try @next()
-  [first, word] = line.words().list() else return none
-  if first == key { parse_word(word) } else { none }
+// If the current line is this key and one good word, returns that word's value and moves on.
+fn Lines.accept<T: Plain>(edit self, key: Str, parse_word: fn(Str) -> T?) -> T? {
+  // The words aren't listed, since a line can be of any length.
+  var words_left = (try @current).words()
+  if words_left.next() != key { return none }
+  value = try parse_word(try words_left.next())
+  if words_left.next() is not none { return none }
+
+  @advance()
+  value
 }
 
 fn Lines.fault(self, reason: Str) -> Fault {
-  Fault { line_number: if @has_ended { none } else { @count }, reason }
+  Fault { line_number: if @current is none { none } else { @number }, reason }
 }
