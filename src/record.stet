@@ -2,7 +2,7 @@
 import ./commands
 import ./computer { Level }
 import ./ferry { Deckhand }
-import ./game { Game, Move, Placement }
+import ./game { Move, Placement }
 import ./history { History, Setup }
 import ./words
 
@@ -38,16 +38,15 @@ pub fn parse(written: Str) -> History {
   while lines.current is some(line) {
     (mover, move) = parse_turn(line)
       else fail lines.fault("Expected a turn, such as `you van C1` or `computer pass`.")
-    may_be_cut_short =
-      lines.rest.is_empty() and lower.ends_with("1") and could_have_lost_a_digit(history.game, move)
-
-    // A turn that's illegal as it stands is refused for that.
     replay(edit history, mover, move) catch refused { fail lines.fault(refused.reason) }
-    if may_be_cut_short {
-      fail lines.fault("This line may be cut short. If it's whole, add a line break after it.")
-    }
-
     lines.advance()
+  }
+
+  if may_be_cut_short(written, history) {
+    fail Fault {
+      line_number: lines.number,
+      reason: "This line may be cut short. If it's whole, add a line break after it.",
+    }
   }
 
   history
@@ -74,13 +73,15 @@ fn parse_turn(line: Str) -> (Deckhand, Move)? {
   }
 }
 
-// Whether this move is in row 1, and would be legal with one more digit, as F1 might be as F11.
-fn could_have_lost_a_digit(game: Game, move: Move) -> Bool {
-  :park(Placement { kind, space }) = move else return false
-  space.row == 0
-    and game.placements().any(
-      other => other.kind == kind and other.space.lane == space.lane and other.space.row + 1 >= 10
-    )
+// Whether the record stops right at its last turn's square, and that's the start of another square
+// where the vehicle could have parked, as F1 is of F11.
+fn may_be_cut_short(written: Str, history: History) -> Bool {
+  last = history.turns.last() else return false
+  :park(Placement { kind, space }) = last.move else return false
+  stops_at_square = written.bytes.last()?.is_digit() == true
+  stops_at_square
+    and last.before.deck.spaces(kind)
+      .any(other => other != space and other.name().starts_with(space.name()))
 }
 
 type IllegalTurn { reason: Text }
