@@ -37,14 +37,8 @@ pub fn save(name: Name, history: History, mode: Mode) {
 
 // It fails if the file can't be read. One that wouldn't load may be someone's draft, so it counts.
 fn would_lose(name: Name, history: History) -> Bool {
-  kept = read(name) catch e {
-    match e {
-      io.Error(error) => if error.reason is :missing { return false } else { fail error }
-      record.Fault(_) => return true
-    }
-  }
-
-  not history.continues(kept)
+  found = read_if_there(name) catch record.Fault(_) { return true }
+  found is some(kept) and not history.continues(kept)
 }
 
 // Whether the file turned out to be missing, or to have only what's in `history` too.
@@ -64,23 +58,34 @@ pub fn load(typed: Spelling) -> History {
       or (name == typed and read(typed.lower_ascii()) failed io.Error { reason: :missing, .. })
   }
 
+  // No name is tried twice.
+  claim before read(name) { read(name) never called }
+
   claim if succeeds {
     any read returned kept { identical(result, kept) }
   }
 
   lower: Spelling = typed.lower_ascii()
-  for name in [lower, typed] {
-    return read(name) catch e {
-      reason = match e {
-        io.Error(error) => if error.reason is :missing { continue } else { "{error.reason}" }
-        record.Fault(fault) => fault.text()
-      }
-
-      fail NotLoaded { name, reason }
-    }
-  }
-
+  if load_exactly(lower) is some(history) { return history }
+  if typed != lower and load_exactly(typed) is some(history) { return history }
   fail NotLoaded { name: lower, reason: "no such file or folder" }
+}
+
+// Tries just this spelling. It returns none if there's no such file.
+fn load_exactly(name: Spelling) -> History? {
+  read_if_there(name) catch e {
+    reason = match e {
+      io.Error(error) => "{error.reason}"
+      record.Fault(fault) => fault.text()
+    }
+
+    fail NotLoaded { name, reason }
+  }
+}
+
+// Only a missing file gives none. One that's bad or can't be read is still a failure.
+fn read_if_there(name: Spelling) -> History? {
+  read(name) catch io.Error { reason: :missing, .. } { none }
 }
 
 fn read(name: Spelling) -> History {
