@@ -1,6 +1,6 @@
 import ./ferry { Deckhand, Kind }
 import ./game { Placement, deal }
-import ./samples { at, obstacles }
+import ./samples { after_parking, closed_ramp, one_ramp_lane_open }
 
 // Your side is played by the computer too.
 fn play_out(seed: u64, first: Deckhand, yours: Level, computers: Level) -> Game {
@@ -17,27 +17,12 @@ fn strands_trailer(game: Game, placement: Placement) -> Bool {
 }
 
 test "it finds one of the few spaces that strand your trailer" {
-  var game = Game([:trailer, :van, :van, :trailer], [:trailer, :van, :van, :car], :you)
-  game.park(:trailer, at("C1"))
-  game.park(:trailer, at("D5"))
-  for space in ["D10", "C10", "B10"] { game.park(:van, at(space)) }
-
+  game = after_parking(one_ramp_lane_open, yours: [:trailer], computers: [:van, :car])
   placements = game.placements()
   expect 0 < placements.count(placement => strands_trailer(game, placement)) < placements.size / 2
 
   :park(chosen) = choose(game, each(Level.all)) else panic("it passed")
   expect strands_trailer(game, chosen)
-}
-
-// You and the computer have taken turns to park the listed vehicles, and these are still waiting.
-fn midgame(list: Str, yours: [Kind], computers: [Kind]) -> Game {
-  loaded = obstacles(list)
-  var lines: [List<Kind>; 2] = [[], []]
-  for turn, vehicle in loaded { lines[turn % 2].push(vehicle.kind) }
-
-  var game = Game(lines[0] + yours, lines[1] + computers, :you)
-  for vehicle in loaded { game.park(vehicle.kind, vehicle.space) }
-  game
 }
 
 // Whether any way of playing gets your trailer aboard against this level. It tries them all.
@@ -54,7 +39,7 @@ fn can_board_trailer(game: Game, level: Level) -> Bool {
 }
 
 test "normal and hard strand a trailer in two moves, whatever you do, and easy doesn't" {
-  game = midgame(
+  game = after_parking(
     "van E1, trailer D1, trailer A1, van C5, car F1, bus D7, van D11",
     yours: [:car, :van, :car, :trailer],
     computers: [:van, :bus],
@@ -67,7 +52,7 @@ test "normal and hard strand a trailer in two moves, whatever you do, and easy d
 }
 
 test "only hard sees far enough to strand a trailer that's fifth in your line" {
-  game = midgame(
+  game = after_parking(
     "car D1, trailer D3, bus C3, car B6, car E6, van A6, van C7",
     yours: [:car, :car, :car, :car, :trailer],
     computers: [:bus, :car, :bus],
@@ -99,14 +84,9 @@ test "it takes the best score, and of equals the longer vehicle, and then the ne
 }
 
 test "it passes only when none of its front three has a space" {
-  loaded: List<Kind> = [:trailer, :van, :van]
   has_car_in_front = each(true, false)
   waiting: List<Kind> = if has_car_in_front { [:bus, :van, :car] } else { [:bus, :van, :bus, :car] }
-  var game = Game(loaded, loaded + waiting, :computer)
-  game.park(:trailer, at("C1"))
-  game.park(:trailer, at("D5"))
-  for space in ["D10", "C10", "B10", "E10"] { game.park(:van, at(space)) }
-
+  game = after_parking(closed_ramp, yours: [], computers: waiting, first: :computer)
   expect (choose(game, each(Level.all)) is :park(_)) == has_car_in_front
 }
 

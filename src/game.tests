@@ -1,4 +1,4 @@
-import ./samples { at }
+import ./samples { after_parking, at, closed_ramp }
 
 test "a seed deals the same queue each time, and both lines get the whole fleet" (seed: u64) {
   game = deal(seed, :you)
@@ -82,20 +82,10 @@ test "level fares go to the last vehicle aboard" {
   expect game.winner() == first.rival()
 }
 
-// Plays until vans stand across the ramp's four lanes, with room behind them only for cars.
-fn nearly_closed(still_waiting: [Kind]) -> Game {
-  loaded: List<Kind> = [:trailer, :van, :van]
-  var game = Game(loaded + still_waiting, loaded, :you)
-  game.park(:trailer, at("C1"))
-  game.park(:trailer, at("D5"))
-  for space in ["D10", "C10", "B10", "E10"] { game.park(:van, at(space)) }
-  game
-}
-
 test "the ferry sails on stranded vehicles, but waits for a car behind them" {
-  expect nearly_closed([:bus, :van, :trailer]).has_sailed()
+  expect after_parking(closed_ramp, yours: [:bus, :van, :trailer], computers: []).has_sailed()
 
-  var game = nearly_closed([:bus, :van, :trailer, :car])
+  var game = after_parking(closed_ramp, yours: [:bus, :van, :trailer, :car], computers: [])
   expect not game.has_sailed() and game.placements().is_empty()
 
   game.pass()

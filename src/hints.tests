@@ -1,5 +1,5 @@
 import ./ferry { Kind }
-import ./samples { at, random_game }
+import ./samples { after_parking, at, random_game, two_ramp_lanes_open }
 
 // Whether parking your first vehicle at C1, on an empty deck, is a sure win.
 fn opening_wins(yours: [Kind], computers: [Kind]) -> Bool {
@@ -26,12 +26,7 @@ test "level fares are a sure win only if you park last, and a draw is none" {
 
 test "a win isn't sure if one reply spoils it" {
   // You need your van aboard, and it has a space after some of the computer's replies.
-  loaded: List<Kind> = [:trailer, :van]
-  var game = Game(loaded + [:van, :van], loaded + [:van], :you)
-  game.park(:trailer, at("C1"))
-  game.park(:trailer, at("D5"))
-  for space in ["D10", "C10"] { game.park(:van, at(space)) }
-
+  game = after_parking(two_ramp_lanes_open, yours: [:van, :van], computers: [:van])
   move = Move.park(Placement { kind: :van, space: at("B10") })
   next = game.after(move)
   expect next.moves().any(reply => can_win_at_once(next.after(reply)))

@@ -1,6 +1,6 @@
 import random
 import ./game { deal }
-import ./samples { obstacles }
+import ./samples { closed_ramp, obstacles }
 
 // No game has more turns than this.
 const to_the_sailing = 20
@@ -94,6 +94,5 @@ test "the guess likes a big fare, the front of the line and open lanes, and not 
   expect guess_with("", [:trailer, :car]) > guess_with("", [:car, :trailer])
   expect guess_with("", [:trailer]) > guess_with("car D1", [:trailer]) > 0
 
-  closed = "trailer C1, trailer D5, van D10, van C10, van B10, van E10"
-  expect guess_with(closed, [:car, :trailer]) == guess_with(closed, [:car]) > 0
+  expect guess_with(closed_ramp, [:car, :trailer]) == guess_with(closed_ramp, [:car]) > 0
 }

@@ -1,11 +1,10 @@
-import ./samples { at }
+import ./samples { after_parking, closed_ramp }
 
 fn sample() -> Game {
-  var game = Game([:trailer, :van, :car, :bus, :car, :trailer], [:bus, :car, :van], :you)
-  game.park(:trailer, at("B1"))
-  game.park(:bus, at("E1"))
-  game.park(:van, at("A5"))
-  game
+  after_parking("trailer B1, bus E1, van A5", yours: [:car, :bus, :car, :trailer], computers: [
+    :car,
+    :van,
+  ])
 }
 
 test "a turn shows the vehicles, the last drive, both lines, the fares and the tilt" {
@@ -49,12 +48,7 @@ test "each choice gets a star" {
 }
 
 test "a vehicle with no space is flagged, and the widest picture fits in 80 columns" {
-  loaded: List<Kind> = [:trailer, :van, :van]
-  var game = Game(loaded + [:car], loaded + [:trailer, :car, :car, :bus], :you)
-  game.park(:trailer, at("C1"))
-  game.park(:trailer, at("D5"))
-  for space in ["D10", "C10", "B10", "E10"] { game.park(:van, at(space)) }
-
+  game = after_parking(closed_ramp, yours: [:car], computers: [:trailer, :car, :car, :bus])
   expect after_turn(game).contains("> car     1t     > trailer 5t !\n")
   expect after_turn(game).contains("  bus     4t !\n")
   expect after_turn(game).lines().all(line => line.size < 80)

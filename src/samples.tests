@@ -16,6 +16,23 @@ pub fn obstacles(list: Str) -> List<Parked> {
   })
 }
 
+// Vans close the ramp's four lanes one by one, in row 10. The trailers at the bow give the first
+// van something to touch. Once all four are closed, only a car has a space, behind the vans.
+pub const two_ramp_lanes_open = "trailer C1, trailer D5, van D10, van C10"
+pub const one_ramp_lane_open = "{two_ramp_lanes_open}, van B10"
+pub const closed_ramp = "{one_ramp_lane_open}, van E10"
+
+// The deckhands have taken turns to park the listed vehicles, and these are still waiting.
+pub fn after_parking(list: Str, yours: [Kind], computers: [Kind], first: Deckhand = :you) -> Game {
+  loaded = obstacles(list)
+  var lines: [List<Kind>; 2] = [[], []]
+  for turn, vehicle in loaded { lines[(Int(first) + turn) % 2].push(vehicle.kind) }
+
+  var game = Game(lines[0] + yours, lines[1] + computers, first)
+  for vehicle in loaded { game.park(vehicle.kind, vehicle.space) }
+  game
+}
+
 // Each position of a game that's played at random, from the deal to the last turn.
 pub fn random_game(seed: Size) -> List<Game> {
   var rng = random.new(seed), game = deal(u64(seed), Deckhand.all[seed % 2])

@@ -1,5 +1,5 @@
 import ./routes
-import ./samples { at, random_game }
+import ./samples { after_parking, at, closed_ramp, one_ramp_lane_open, random_game }
 import ./steering
 
 fn last_parked(game: Game) -> Text {
@@ -34,23 +34,20 @@ test "the computer's turns are told with its own vehicles" {
 }
 
 test "a stranded vehicle is named wherever it waits in the rival's line, and not in the mover's" {
-  loaded: List<Kind> = [:trailer, :van, :van]
-  var game = Game(loaded + [:bus], loaded + [:car, :car, :car, :trailer], :computer)
-  game.park(:trailer, at("C1"))
-  game.park(:trailer, at("D5"))
-  for space in ["D10", "C10", "B10"] { game.park(:van, at(space)) }
+  var game = after_parking(
+    one_ramp_lane_open,
+    yours: [:van, :bus],
+    computers: [:car, :car, :car, :trailer],
+    first: :computer,
+  )
   before = game
   game.park(:van, at("E10"))
   expect stranded(before, game) == "That leaves no space for the computer's trailer."
 }
 
 test "a forced pass doesn't deny a space to a vehicle that's further back" {
-  loaded: List<Kind> = [:trailer, :van, :van]
   waiting: List<Kind> = [:bus, :bus, :trailer, :car]
-  var game = Game(loaded + waiting, loaded + waiting, :you)
-  game.park(:trailer, at("C1"))
-  game.park(:trailer, at("D5"))
-  for space in ["D10", "C10", "B10", "E10"] { game.park(:van, at(space)) }
+  var game = after_parking(closed_ramp, yours: waiting, computers: waiting)
   expect not game.deck.spaces(:car).is_empty()
 
   expect passing(game) == "Your front 3 have no space, so you pass. A bus is turned away."
@@ -128,8 +125,7 @@ test "a game is told from the blocking van to the sailing" {
   game.park(:trailer, at("C1"))
   expect last_parked(game) == "You park a trailer at C1 for $100: up lane C."
 
-  game.park(:trailer, at("D5"))
-  for space in ["D10", "C10", "B10"] { game.park(:van, at(space)) }
+  game = after_parking(one_ramp_lane_open, yours: [:bus, :trailer], computers: [:van, :car])
   before = game
   game.park(:van, at("E10"))
   expect stranded(before, game) == "That leaves no space for your bus or trailer."
