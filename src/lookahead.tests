@@ -1,6 +1,4 @@
-import random
-import ./game { deal }
-import ./samples { closed_ramp, obstacles }
+import ./samples { closed_ramp, obstacles, random_game_with_waiting }
 
 // No game has more turns than this.
 const to_the_sailing = 20
@@ -39,20 +37,6 @@ fn guess(game: Game, hand: Deckhand) -> Int {
   queue.prospects(hand, queue.spaces_by_kind(Outlook(game.deck.parked)))
 }
 
-// A game that has been played at random until this many vehicles are waiting.
-fn with_waiting(count: Int, seed: Size) -> Game {
-  var rng = random.new(seed), game = deal(u64(seed), Deckhand.all[seed % 2])
-  while game.line(:you).size + game.line(:computer).size > count {
-    if rng.choice(game.placements()) is some(placement) {
-      game.park(placement.kind, placement.space)
-    } else {
-      game.pass()
-    }
-  }
-
-  game
-}
-
 fn expect_score(game: Game, placement: Placement, turns: Int, exact: Int) {
   expect score(game, placement, turns, below_any_score) == exact
   expect score(game, placement, turns, exact - 1) == exact
@@ -60,7 +44,7 @@ fn expect_score(game: Game, placement: Placement, turns: Int, exact: Int) {
 }
 
 test "near the end, the search agrees with plain minimax on the real game" {
-  game = with_waiting(4, each(0..24))
+  game = random_game_with_waiting(4, each(0..24))
   for placement in game.placements() {
     expect_score(game, placement, 4, solved_after(game, placement, to_the_sailing))
   }
@@ -68,7 +52,7 @@ test "near the end, the search agrees with plain minimax on the real game" {
 
 test "with longer lines, the search agrees with plain minimax that stops as soon" {
   (waiting, turns) = each((18, 1), (14, 2), (11, 3))
-  game = with_waiting(waiting, each(0..12))
+  game = random_game_with_waiting(waiting, each(0..12))
   placements = game.placements()
   for placement in placements.first_items(1) + placements.last_items(1) {
     expect_score(game, placement, turns, solved_after(game, placement, turns))
@@ -77,7 +61,7 @@ test "with longer lines, the search agrees with plain minimax that stops as soon
 
 // A pass changes the score only when a few turns are left, and parking would spoil a space.
 test "the search expects that you may pass at will, and that the computer may not" {
-  game = with_waiting(6, each(0..24))
+  game = random_game_with_waiting(6, each(0..24))
   for placement in game.placements().first_items(3) {
     expect_score(game, placement, 4, solved_after(game, placement, 4))
   }

@@ -2,7 +2,7 @@
 import random
 import ./computer { Level }
 import ./ferry { Deckhand, Kind, Parked, Space, parse_space }
-import ./game { Game, deal }
+import ./game { Game }
 import ./history { History, Setup }
 
 pub fn at(name: Str) -> Space { parse_space(name) else panic("{name} isn't a square") }
@@ -33,30 +33,33 @@ pub fn after_parking(list: Str, yours: [Kind], computers: [Kind], first: Deckhan
   game
 }
 
-// Each position of a game that's played at random, from the deal to the last turn.
+// Each position of a random game, from the deal to the last turn. Only forced passes are made.
 pub fn random_game(seed: Size) -> List<Game> {
-  var rng = random.new(seed), game = deal(u64(seed), Deckhand.all[seed % 2])
-  var positions = List<Game>()
-  while not game.has_sailed() {
-    positions.push(game)
-    if rng.choice(game.placements()) is some(placement) {
-      game.park(placement.kind, placement.space)
-    } else {
-      game.pass()
-    }
-  }
+  stages = play_at_random(seed, is_swapped: false, passes_by_choice: false)
+  stages[..stages.size - 1].map(stage => copy stage.game)
+}
 
-  positions
+// That same game once only this many vehicles are waiting, or as it sails if that's sooner.
+pub fn random_game_with_waiting(count: Int, seed: Size) -> Game {
+  stages = play_at_random(seed, is_swapped: false, passes_by_choice: false)
+  found = stages.find_where(
+    stage => stage.game.line(:you).size + stage.game.line(:computer).size <= count
+  )
+  stages[found else (stages.size - 1)].game
 }
 
 // A random game's history at the deal and after each turn. You often pass by choice.
 pub fn random_histories(seed: Size, is_swapped: Bool = false) -> List<History> {
+  play_at_random(seed, is_swapped, passes_by_choice: true)
+}
+
+fn play_at_random(seed: Size, is_swapped: Bool, passes_by_choice: Bool) -> List<History> {
   var rng = random.new(seed)
   (level, first) = (Level.all[seed % 3], Deckhand.all[seed % 2])
   var history = History(Setup { seed: u64(seed), level, first, is_swapped })
   var stages: List<History> = [history]
   while not history.game.has_sailed() {
-    wants_to_pass = history.game.mover is :you and rng.below(5) == 0
+    wants_to_pass = passes_by_choice and history.game.mover is :you and rng.below(5) == 0
     if not wants_to_pass and rng.choice(history.game.placements()) is some(placement) {
       history.park(placement.kind, placement.space)
     } else {
