@@ -4,8 +4,9 @@ import ./deck { Deck, Obstacle }
 import ./ferry { Deckhand, Kind, Parked, Space }
 import ./rules { is_legal }
 
-// Each deckhand's line has these, so the seed decides only their order. There have to be too many
-// to fit: with one trailer each, half of the computer's games against itself ended on level fares.
+// Each deckhand's line has these, so the seed decides only their order. The two lines cover 64 of
+// the 84 squares, so all twenty vehicles can get aboard. The second trailer is there to make level
+// fares rarer: with one each, half of the computer's games against itself ended that way.
 const fleet: List<Kind> = [:car, :car, :car, :car, :van, :van, :bus, :bus, :trailer, :trailer]
 
 // How many vehicles at the front of a line can be picked.
@@ -159,13 +160,13 @@ pub fn Game.park(edit self, kind: Kind, space: Space) {
   claim if fails Refusal.not_at_front(refused) { refused == kind and not @is_at_front(kind) }
   claim if fails Refusal.obstacle(reason) { reason.is_true(@deck.parked, kind, space) }
 
-  // The mover earns that vehicle's fare, and it leaves the line, so it can't earn another.
+  // The mover earns that vehicle's fare.
   claim if succeeds {
     @fares(old @mover) == (old self).fares(old @mover) + kind.fare
-      and @waiting(old @mover, kind) == (old self).waiting(old @mover, kind) - 1
   }
 
-  // Of two of a kind, the one nearer the front leaves. The rest stay, in their order.
+  // It leaves the line, so it can't earn another. Of two of a kind, the one nearer the front
+  // leaves. The rest stay, in their order.
   claim if succeeds {
     (old self).line(old @mover).find(kind) is some(at)
       and @line(old @mover) == (old self).line(old @mover).without(at)
@@ -204,10 +205,6 @@ pub fn Game.pass(edit self) {
 fn Game.leave_line(edit self, position: Size) {
   edit line = if @mover is :you { @your_line } else { @computer_line }
   _ = line.remove(position)
-}
-
-spec fn Game.waiting(self, hand: Deckhand, kind: Kind) -> Int {
-  @line(hand).count(other => other == kind)
 }
 
 pub fn Game.fares(self, hand: Deckhand) -> Int {
