@@ -1,7 +1,7 @@
 // A game as text: three lines of heading, a fourth if it's swapped, and then a line for each turn.
 import ./commands
 import ./computer { Level }
-import ./ferry { Deckhand }
+import ./ferry { Deckhand, parse_space }
 import ./game { Move, Placement }
 import ./history { History, Setup }
 import ./words
@@ -73,15 +73,17 @@ fn parse_turn(line: Str) -> (Deckhand, Move)? {
   }
 }
 
-// Whether the record stops right at its last turn's square, and that's the start of another square
-// where the vehicle could have parked, as F1 is of F11.
+// Whether the record stops right at its last turn's square, and one more digit would name another
+// square where the vehicle could have parked. So F1 may be what's left of F11.
 fn may_be_cut_short(written: Str, history: History) -> Bool {
   last = history.turns.last() else return false
   :park(Placement { kind, space }) = last.move else return false
   stops_at_square = written.bytes.last()?.is_digit() == true
-  stops_at_square
-    and last.before.deck.spaces(kind)
-      .any(other => other != space and other.name().starts_with(space.name()))
+  if not stops_at_square { return false }
+
+  longer =
+    List.filled_by(10, digit => "{space.name()}{digit}").filter_map(name => parse_space(name))
+  not longer.is_empty() and last.before.deck.spaces(kind).any(other => longer.has(other))
 }
 
 type IllegalTurn { reason: Text }
