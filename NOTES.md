@@ -33,8 +33,8 @@ None.
 - If a space is vacant and within the tilt limit but has no drive, the refusal is "it would tip the
   deck on the way" if there would be a drive with no tilt limit, and otherwise "it can't steer there
   from the ramp".
-- For `undo`, a pass counts as chosen only if you had a placement, in a loaded game too. The computer
-  chooses its later replies afresh.
+- For `undo`, a pass counts as chosen only if you had a placement, in a loaded game too. The
+  computer chooses its later replies afresh.
 - After sailing, a line that isn't obeyed, even a blank one, gets "The ferry has sailed."
 - `quit` or the end of the input exits with 0. Before sailing that gives no result, and after it
   nothing more is printed. A bad option exits with 2, input that can't be read with 1, and lost

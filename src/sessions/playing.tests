@@ -46,6 +46,28 @@ fn fares_in_picture(output: Str, paint: Str) -> Int {
   total
 }
 
+test "README.md's first game goes as it's shown there" with scenarios {
+  with_machine(() => {
+    said =
+      answers("--seed 32 --level easy", "trailer C1\ntrailer B5\nvan C9\nbus F6\nvan F10\nquit\n")
+    expect said[1].contains(
+      "\nThe computer parks a trailer at F1 for $100: up lane E, over to F1.\n"
+    )
+    expect said[5].starts_with("""
+
+      You park a van at F10 for $40: up lane E, over to F10.
+      That leaves no space for the computer's car or van or trailer.\n
+      """)
+    expect said[5].ends_with("""
+      The ferry sails!
+        You       $350  2 vans, 1 bus, 2 trailers
+        Computer  $280  1 van, 2 buses, 1 trailer
+      You win!
+      {sailed_prompt}
+      """)
+  })
+}
+
 test "a whole game prints the deck each turn, and totals the fares of what's drawn" with scenarios {
   arguments = "--seed {each(1, 2, 3)} {each("--level easy", "--second")}"
   with_machine(() => {
