@@ -39,8 +39,8 @@ computer's:
 Your vehicles are `###`, the computer's are `:::`, and `^` marks the last drive. The two lines of
 waiting vehicles are on the right, and you may pick any of yours that has a `>`.
 
-Now type `trailer B5`, `van C9`, `bus F6` and `van F10`, one at each prompt. By then lanes B and C are
-blocked at the ramp, and your last van tips the deck so far that nothing can drive up D or E:
+Now type `trailer B5`, `van C9`, `bus F6` and `van F10`, one at each prompt. By then lanes B and C
+are blocked at the ramp, and your last van tips the deck so far that nothing can drive up D or E:
 
     You park a van at F10 for $40: up lane E, over to F10.
     That leaves no space for the computer's car or van or trailer.
@@ -133,15 +133,15 @@ If two of those are of the same kind, the one nearer the front goes.
 ## Saved games and puzzles
 
 A name is 1 to 32 ASCII letters, digits or hyphens. Saves put it in lower case. `--load` tries it in
-lower case first, and only if there's no such file, exactly as you typed it. So `--load Puzzle` loads
-Puzzle.ferry, but after `save Puzzle` it loads the save, puzzle.ferry, and Puzzle.ferry is untouched.
-On a disk that ignores case, those are one file.
+lower case first, and only if there's no such file, exactly as you typed it. So `--load Puzzle`
+loads Puzzle.ferry, but after `save Puzzle` it loads the save, puzzle.ferry, and Puzzle.ferry is
+untouched. On a disk that ignores case, those are one file.
 
 `save NAME` writes only if there's no such file, or if the file is an earlier or equal point of this
 game: it would load, it has the same seed, level, starter and sides, and its turns are this game's
-first turns. Any other file is left as it is, unless you type `save NAME anyway`. A save that fails
-never leaves part of a file. If two programs save under one name at the same moment, one may still
-replace the other's game.
+first turns. Any other file is left as it is, unless you type `save NAME anyway`. NAME.ferry is
+never left half written, even if a save fails. If two programs save under one name at the same
+moment, one may still replace the other's game.
 
 A file has three lines of heading, and then every turn, even a forced pass:
 
@@ -152,11 +152,11 @@ A file has three lines of heading, and then every turn, even a forced pass:
     computer trailer D2
     you pass
 
-If you have the line that the seed deals to the computer, as you do after one swap, the heading has a
-fourth line, `sides swapped`. Either way, `first` names whoever starts the game in that file.
+If you have the line that the seed deals to the computer, as you do after one swap, the heading has
+a fourth line, `sides swapped`. Either way, `first` names whoever starts the game in that file.
 
-To set a puzzle, write one by hand. The computer's turns may be any legal ones, and case, spacing and
-blank lines don't matter. A file that's malformed or breaks a rule is refused with its first bad
+To set a puzzle, write one by hand. The computer's turns may be any legal ones, and case, spacing
+and blank lines don't matter. A file that's malformed or breaks a rule is refused with its first bad
 line, and the program exits with 1.
 
 End the last line with a line break. A file that's cut short within a line could otherwise turn F11
@@ -229,8 +229,8 @@ and arithmetic are checked as they run.
 
 ## Finding your way in the code
 
-src/main.stet reads the options, src/play.stet is the loop of turns, and src/prompt.stet answers your
-commands. The game itself is in src/deck.stet, src/game.stet and src/history.stet. Each module's
-tests are beside it, and src/samples.tests has the positions that they share. The tests in
+src/main.stet reads the options, src/play.stet is the loop of turns, and src/prompt.stet answers
+your commands. The game itself is in src/deck.stet, src/game.stet and src/history.stet. Each
+module's tests are beside it, and src/samples.tests has the positions that they share. The tests in
 src/sessions/ run the whole program, with a file for each subject. NOTES.md lists the rules that
 must always hold, and the small ones that aren't given here.
